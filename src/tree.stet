@@ -1,0 +1,26 @@
+// What a survey found: each folder from the root of the file system down, and each file with all
+// of its names.
+import ./permissions { Permissions }
+
+// `parent` is a position in the tree's folders. Only the root of the file system has none.
+pub data Folder { name: Text, parent: Size?, permissions: Permissions }
+
+// One hard link. The folders down to it are one route to the file.
+pub data Name { folder: Size, text: Text }
+
+pub data File { names: List<Name>, permissions: Permissions, has_unseen_names: Bool = false }
+  where names.size > 0
+
+// A folder always comes after its parent, so one pass in order can work down every route.
+pub data Tree { folders: List<Folder>, files: List<File> }
+  where every at, folder in folders {
+    if folder.parent is some(parent) { parent < at }
+  },
+    every file in files {
+      every name in file.names { name.folder < folders.size }
+    }
+
+// Only whether strangers can enter counts. Someone who can't list a folder can still guess a name.
+pub fn Folder.is_barrier(self) -> Bool { not @permissions.gives_others(:execute) }
+
+pub fn File.is_barrier(self) -> Bool { not @permissions.gives_others(:read) }
