@@ -24,3 +24,19 @@ pub data Tree { folders: List<Folder>, files: List<File> }
 pub fn Folder.is_barrier(self) -> Bool { not @permissions.gives_others(:execute) }
 
 pub fn File.is_barrier(self) -> Bool { not @permissions.gives_others(:read) }
+
+// Returns the absolute path of the folder at this position.
+pub fn Tree.folder_path(self, at: Size) -> Text {
+  var names = List<Str>(), current = at
+  while @folders[current].parent is some(parent) {
+    names.push(@folders[current].name)
+    current = parent
+  }
+
+  names.reverse()
+  "/{names.join("/")}"
+}
+
+pub fn Tree.name_path(self, name: Name) -> Text {
+  "{@folder_path(name.folder).trim_suffix("/")}/{name.text}"
+}

@@ -1,0 +1,79 @@
+// Reads the modes of a tree, and of the folders above it. It opens no file.
+import file_details
+import file_trees { WalkAction, WalkEntry }
+import io
+import system
+import ./collector { Collector }
+import ./tree { Tree }
+
+// A part of the tree that couldn't be examined.
+pub data Gap { path: Text, reason: system.FsError }
+
+// `top` is the position of the folder that was asked for. Those before it are the ones above it.
+pub data Scan { tree: Tree, top: Size, gaps: List<Gap> }
+
+pub fn scan(path: Path) -> Scan {
+  // A symbolic link on the way isn't a route of its own, so go by where the folder really is.
+  real_path = match Disk.real_path(path) {
+    :ok(text) => text
+    :failed(reason) => fail io.error(path, reason)
+  }
+
+  folder = io.Folder.open_to_read(path)
+  var collector = Collector()
+  parent = add_folders_above(edit collector, real_path)
+  (_, name) = real_path.cut_last('/')
+  top = collector.add_folder(parent, name else "", file_details.metadata_of(folder))
+
+  var gaps = List<Gap>(), route: List<Size> = [top]
+  file_trees.walk_in(folder, entry => {
+    visit(edit collector, edit route, entry) catch e {
+      below = system.decode_file_name(entry.relative_path)
+      gaps.push(Gap { path: "{real_path.trim_suffix("/")}/{below}", reason: e.reason })
+      :skip
+    }
+  })
+
+  Scan { tree: collector.finish(), top, gaps }
+}
+
+// Returns the position of the last one, or none if `real_path` is the root.
+fn add_folders_above(edit collector: Collector, real_path: Str) -> Size? {
+  names = real_path.trim_suffix("/").split('/').list()
+  var parent: Size? = none, so_far = ""
+  for name in names[..names.size - 1] {
+    so_far.add("{name}/")
+    path = system.any_path(so_far)
+    found = file_details.metadata(path, follow: false) else fail io.error(path, :changed)
+    if found.kind is not :folder { fail io.error(path, :changed) }
+    parent = collector.add_folder(parent, name, found)
+  }
+
+  parent
+}
+
+// `route` holds the positions of the folders that the walk is in, from the top down.
+fn visit(edit collector: Collector, edit route: List<Size>, entry: WalkEntry) -> WalkAction {
+  listed_kind = match entry.event {
+    :found(kind) => kind
+    :failed(reason) => fail file_trees.error_at(entry, reason)
+    :leaving(_) => return :skip
+  }
+
+  found = file_trees.metadata_of(entry) else return :skip  // It has just been removed.
+  if (found.kind is :folder) != (listed_kind is :folder) {
+    fail file_trees.error_at(entry, :changed)
+  }
+
+  route.truncate(entry.depth)
+  parent = route[entry.depth - 1]
+  name = system.decode_file_name(entry.name)
+  match found.kind {
+    :folder => route.push(collector.add_folder(parent, name, found))
+    :file => collector.add_file(parent, name, found)
+    // Following a symbolic link takes the same permissions as its target's own route.
+    :link | :pipe | :socket | :char_device | :block_device | :unknown => {}
+  }
+
+  :enter
+}

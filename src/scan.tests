@@ -1,0 +1,69 @@
+import system { FakeDisk }
+import unix { FileControl, FileInfo }
+
+fn disk_with(paths: [Str]) -> FakeDisk {
+  var disk = FakeDisk.new()
+  for path in paths { disk.files[path] = [] }
+  disk
+}
+
+with Fs, Disk, FileInfo, FileControl = disk_with(["hr/pay/a/one", "hr/pay/b/two", "hr/pay/three"])
+
+fn paths_of_files(found: Scan) -> List<List<Text>> {
+  found.tree.files.map(file => file.names.map(name => found.tree.name_path(name)))
+}
+
+test "reads the folders above the tree, and those in it" {
+  file_details.chmod("hr", 0o2750)
+  found = scan("hr/pay")
+  expect List.filled_by(found.tree.folders.size, at => found.tree.folder_path(at))
+    == ["/", "/here", "/here/hr", "/here/hr/pay", "/here/hr/pay/a", "/here/hr/pay/b"]
+  expect found.top == 3 and found.gaps.is_empty()
+  expect found.tree.folders[2].permissions.mode == 0o2750
+  expect paths_of_files(found)
+    == [["/here/hr/pay/a/one"], ["/here/hr/pay/b/two"], ["/here/hr/pay/three"]]
+}
+
+test "the root of the file system can be the top" {
+  found = scan("/")
+  expect found.top == 0 and paths_of_files(found).has(["/here/hr/pay/three"])
+}
+
+test "a top that's named through a symbolic link has the folders above its real place" {
+  file_details.make_symlink("hr/pay", "shortcut")
+  found = scan("shortcut")
+  expect found.tree.folder_path(found.top) == "/here/hr/pay"
+}
+
+test "hard links are routes, and symbolic links and pipes are not" {
+  file_details.make_hard_link("hr/pay/a/one", "hr/pay/b/again")
+  file_details.make_hard_link("hr/pay/three", "outside")
+  file_details.make_symlink("/here/hr/pay/b", "hr/pay/a/link")
+  file_details.make_pipe("hr/pay/pipe", 0o644)
+  found = scan("hr/pay")
+  expect paths_of_files(found)[0] == ["/here/hr/pay/a/one", "/here/hr/pay/b/again"]
+  expect found.tree.files.map(file => file.has_unseen_names) == [false, false, true]
+}
+
+test "what can't be listed or entered is a gap, and the rest is still read" {
+  file_details.make_hard_link("hr/pay/three", "hr/pay/a/hidden")
+  file_details.chmod("hr/pay/a", 0o300)
+  file_details.chmod("hr/pay/b", 0o600)
+  found = scan("hr/pay")
+  expect found.gaps == [
+    Gap { path: "/here/hr/pay/a", reason: :denied },
+    Gap { path: "/here/hr/pay/b/two", reason: :denied },
+  ]
+  expect paths_of_files(found) == [["/here/hr/pay/three"]] and found.tree.files[0].has_unseen_names
+}
+
+test "a file that can't be read is still surveyed" {
+  file_details.chmod("hr/pay/three", 0o000)
+  found = scan("hr/pay")
+  expect found.gaps.is_empty() and found.tree.files[2].permissions.mode == 0
+}
+
+test "the top has to be a folder" {
+  expect scan("nowhere") fails io.Error { reason: :missing, .. }
+  expect scan("hr/pay/three") fails io.Error { reason: :not_folder, .. }
+}
