@@ -4,6 +4,18 @@ import ./tree { File, Folder, Tree }
 // `at_most` is the count on the weakest route that was found. An unseen route may be weaker.
 pub type Protection = known(Size) | unknown(at_most: Size)
 
+// The number of barriers that a sensitive file should have, so that no one mistake exposes it.
+pub const wanted_barriers = 2
+
+// The number of barriers on the weakest route that was found.
+pub fn Protection.found(self) -> Size {
+  match self {
+    :known(count) | :unknown(count) => count
+  }
+}
+
+pub fn Protection.is_enough(self) -> Bool { self is :known(count) and count >= wanted_barriers }
+
 // The number of folders that strangers can't enter, from the root down to and including this one.
 pub spec fn closed_folders(folders: [Folder], at: Int) -> Int {
   claim 0 <= result <= max(at + 1, 0)
