@@ -37,6 +37,9 @@ test "salaries that only a folder above the tree protects" with scenarios {
             1  /srv/hr/comp/pay/2026.csv  (only barrier: /srv/hr)
             1  /srv/hr/comp/pay/2027.csv  (only barrier: /srv/hr)
 
+    Folders whose opening would expose the most files:
+            2  /srv/hr  (mode 750, above the tree)
+
     """
   with_tree(() => {
     expect run_command("/srv/hr/comp") == CommandResult { exit_code: 1, stdout: expected }

@@ -1,6 +1,7 @@
 // Words a survey for a person to read.
 import ./protection { Protection, folder_barriers }
 import ./quoting { quoted }
+import ./risks
 import ./scan { Scan }
 import ./tree { File, Name, Tree }
 
@@ -8,16 +9,11 @@ import ./tree { File, Name, Tree }
 pub type Detail = first(Size) | all
 
 pub fn survey(found: Scan, protections: [Protection], detail: Detail) -> Text {
-  var out = heading(found) + tally(protections)
-  if not found.gaps.is_empty() {
-    out.add(
-      section("Not surveyed, so files may be missing from this report", found.gaps, detail, gap => {
-        "  {quoted(gap.path)}: {gap.reason}\n"
-      })
-    )
-  }
-
-  out + file_lists(found.tree, protections, detail)
+  heading(found)
+    + tally(protections)
+    + gap_list(found, detail)
+    + file_lists(found.tree, protections, detail)
+    + risk_list(found, detail)
 }
 
 fn heading(found: Scan) -> Text {
@@ -55,6 +51,21 @@ fn section<T>(title: Str, items: [T], detail: Detail, lines: fn(T) -> Text) -> T
   }
 
   out
+}
+
+fn gap_list(found: Scan, detail: Detail) -> Text {
+  title = "Not surveyed, so files may be missing from this report"
+  section(title, found.gaps, detail, gap => "  {quoted(gap.path)}: {gap.reason}\n")
+}
+
+fn risk_list(found: Scan, detail: Detail) -> Text {
+  title = "Folders whose opening would expose the most files"
+  section(title, risks.ranked(found.tree), detail, risk => {
+    path = quoted(found.tree.folder_path(risk.folder))
+    mode = found.tree.folders[risk.folder].permissions.mode.to_radix(8, 3)
+    place = if risk.folder < found.top { ", above the tree" } else { "" }
+    "{count_column(risk.files)}{path}  (mode {mode}{place})\n"
+  })
 }
 
 fn file_lists(tree: Tree, protections: [Protection], detail: Detail) -> Text {
