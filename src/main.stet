@@ -4,17 +4,21 @@ import system
 import ./protection { protections }
 import ./report
 import ./scan { scan }
+import ./sensitive { keep_sensitive }
 
 // Counts the mode changes between each file in FOLDER and being readable by everyone. It changes
 // nothing. Exits with 0 if every sensitive file has two barriers, 1 if not, 2 for an error, and 3
 // if part of the tree couldn't be surveyed.
 data Options {
   folder: cli.File,
-  limit: Size = 10,  // show the first N entries of each list
-  all: Bool,         // list everything, including the files that have two barriers
+  sensitive: List<Text>,  // survey only the files that match, as in .gitignore (default: all)
+  limit: Size = 10,       // show the first N entries of each list
+  all: Bool,              // list everything, including the files that have two barriers
 }
 
-Options is cli.Cli { folder as "FOLDER", limit as "-n --limit N" }
+Options is cli.Cli {
+  folder as "FOLDER", sensitive as "--sensitive PATTERN", limit as "-n --limit N"
+}
 
 table Outcome | exit_code: u8 {
   protected   | 0
@@ -24,7 +28,7 @@ table Outcome | exit_code: u8 {
 }
 
 fn run(options: Options) -> Outcome {
-  found = scan(options.folder.path())
+  found = keep_sensitive(scan(options.folder.path()), options.sensitive)
   counts = protections(found.tree)
   detail: report.Detail = if options.all { :all } else { :first(options.limit) }
   io.with_stdout(add => add(report.survey(found, counts, detail)))
@@ -36,7 +40,7 @@ fn run(options: Options) -> Outcome {
 fn main() -> u8 {
   options = cli.read<Options>("one-mistake") catch e { return cli.report(e) }
   outcome = run(options) catch e {
-    return io.report(Outcome.error.exit_code, "one-mistake: {e}")
+    return io.report(Outcome.error.exit_code, "one-mistake: {system.unquoted_line("{e}")}")
   }
 
   outcome.exit_code

@@ -85,6 +85,35 @@ test "only a complete survey with no weak or unknown file exits with 0" with sce
   })
 }
 
+test "--sensitive picks files by their name, their path or a folder above them" with scenarios {
+  (options, heading) = each(
+    ("--sensitive *.csv", "2 sensitive files"),
+    ("--sensitive pay", "2 sensitive files"),
+    ("--sensitive comp/", "3 sensitive files"),
+    ("--sensitive /hr/*/offer.pdf", "1 sensitive file"),
+    ("--sensitive www --sensitive *.csv --sensitive 2026.*", "3 sensitive files"),
+  )
+  with_tree(() => {
+    expect run_command("/srv {options}").stdout.starts_with("Survey of /srv: {heading}\n")
+  })
+}
+
+test "a sensitive file's other names are routes, even if they don't match" with scenarios {
+  with_tree(() => {
+    link("/srv/hr/comp/pay/2027.csv", "/srv/www/logo.png")
+    expect run_command("/srv --sensitive pay").stdout.contains("0  /srv/www/logo.png  (no barrier)")
+  })
+}
+
+test "a pattern that picks nothing is an error, and not an all-clear" with scenarios {
+  with_tree(() => {
+    expect run_command("/srv --sensitive pay --sensitive payrol")
+      == CommandResult { exit_code: 2, stderr: "one-mistake: --sensitive payrol matches no file\n" }
+    expect run_command("/srv --sensitive [a")
+      == CommandResult { exit_code: 2, stderr: "one-mistake: --sensitive '[a' isn't a pattern\n" }
+  })
+}
+
 test "mistakes on the command line" with scenarios {
   with_tree(() => {
     expect run_command("x")
