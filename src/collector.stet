@@ -1,7 +1,7 @@
 // Builds a Tree from what a walk finds, and joins the names that belong to one file.
 import system
 import unix { Metadata }
-import ./permissions { Mode, Permissions }
+import ./permissions { Grant, Permissions }
 import ./tree { File, Folder, Name, Tree }
 
 data Identity { device: Int, inode: Int }
@@ -28,8 +28,14 @@ fn permissions_of(found: Metadata) -> Permissions {
 }
 
 // Returns the new folder's position, for adding what's in it.
-pub fn Collector.add_folder(edit self, parent: Size?, name: Str, found: Metadata) -> Size {
-  @folders.push(Folder { name, parent, permissions: permissions_of(found) })
+pub fn Collector.add_folder(
+  edit self,
+  parent: Size?,
+  name: Str,
+  found: Metadata,
+  acl: [Grant] = [],
+) -> Size {
+  @folders.push(Folder { name, parent, permissions: Permissions { ..permissions_of(found), acl } })
   @folder_ids.push(identity_of(found))
   @folders.size - 1
 }

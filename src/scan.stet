@@ -3,7 +3,10 @@ import file_details
 import file_trees { WalkAction, WalkEntry }
 import io
 import system
+import unix { FileInfo }
+import ./acl
 import ./collector { Collector }
+import ./permissions { Grant }
 import ./tree { Tree }
 
 // A part of the tree that couldn't be examined.
@@ -23,7 +26,9 @@ pub fn scan(path: Path) -> Scan {
   var collector = Collector()
   parent = add_folders_above(edit collector, real_path)
   (_, name) = real_path.cut_last('/')
-  top = collector.add_folder(parent, name else "", file_details.metadata_of(folder))
+  found = file_details.metadata_of(folder)
+  grants = read_acl(folder.handle, found.group) catch reason { fail io.error(path, reason) }
+  top = collector.add_folder(parent, name else "", found, grants)
 
   var gaps = List<Gap>(), route: List<Size> = [top]
   file_trees.walk_in(folder, entry => {
@@ -69,11 +74,26 @@ fn visit(edit collector: Collector, edit route: List<Size>, entry: WalkEntry) ->
   parent = route[entry.depth - 1]
   name = system.decode_file_name(entry.name)
   match found.kind {
-    :folder => route.push(collector.add_folder(parent, name, found))
+    :folder => {
+      opened = file_trees.open_entry(entry) else return :skip
+      grants = read_acl(opened.handle, found.group) catch reason {
+        fail file_trees.error_at(entry, reason)
+      }
+
+      route.push(collector.add_folder(parent, name, found, grants))
+    }
     :file => collector.add_file(parent, name, found)
     // Following a symbolic link takes the same permissions as its target's own route.
     :link | :pipe | :socket | :char_device | :block_device | :unknown => {}
   }
 
   :enter
+}
+
+fn read_acl(folder: system.OpenFile, owning_group: Int) -> List<Grant> {
+  match FileInfo.get_attribute(folder, acl.attribute_name) {
+    :ok(stored) => acl.parse(stored, u32(owning_group)) else fail system.FsError.invalid
+    :failed(:missing | :unsupported) => []
+    :failed(reason) => fail reason
+  }
 }

@@ -63,6 +63,23 @@ test "a file that can't be read is still surveyed" {
   expect found.gaps.is_empty() and found.tree.files[2].permissions.mode == 0
 }
 
+// The fake disk can't store an ACL, so these tests give the answers.
+test "reads the ACLs of the top and the folders in it" {
+  lets_group_50_in: List<u8> = [2, 0, 0, 0, 8, 0, 5, 0, 50, 0, 0, 0]
+  FileInfo.get_attribute.answer_next(:ok(lets_group_50_in))
+  FileInfo.get_attribute.answer_next(:failed(:missing))
+  FileInfo.get_attribute.answer_next(:ok(lets_group_50_in))
+  folders = scan("hr/pay").tree.folders[3..]
+  expect folders.map(folder => folder.permissions.acl.has(Grant { holder: :group(50), rights: 5 }))
+    == [true, false, true]
+}
+
+test "a folder whose ACL can't be read is a gap" {
+  FileInfo.get_attribute.answer_next(:failed(:unsupported))
+  FileInfo.get_attribute.answer_next(each(:failed(:other), :ok([1, 2, 3])))
+  expect scan("hr/pay").gaps.map(gap => gap.path) == ["/here/hr/pay/a"]
+}
+
 test "the top has to be a folder" {
   expect scan("nowhere") fails io.Error { reason: :missing, .. }
   expect scan("hr/pay/three") fails io.Error { reason: :not_folder, .. }
