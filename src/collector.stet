@@ -62,7 +62,14 @@ fn distinct_links(names: [Name], folder_ids: [Identity]) -> Size {
   Set.of(names.map(name => (folder_ids[name.folder], name.text[..]))).size
 }
 
-pub fn Collector.finish(take self) -> Tree {
+// `top` is the position of the folder that the survey was asked for.
+pub fn Collector.finish(take self, top: Size) -> Tree {
+  var sightings = Map<Identity, Int>(), folders = take @folders
+  for id in @folder_ids { sightings.increment(id) }
+  for at, edit folder in folders {
+    folder.is_in_scope = at >= top and sightings.get(@folder_ids[at]) == 1
+  }
+
   var files = take @files
   for at, edit file in files {
     if distinct_links(file.names, @folder_ids) != @file_versions[at].links {
@@ -70,5 +77,5 @@ pub fn Collector.finish(take self) -> Tree {
     }
   }
 
-  Tree { folders: take @folders, files }
+  Tree { folders, files }
 }

@@ -39,7 +39,7 @@ pub fn scan(path: Path) -> Scan {
     }
   })
 
-  Scan { tree: collector.finish(), top, gaps }
+  Scan { tree: collector.finish(top), top, gaps }
 }
 
 // Returns the position of the last one, or none if `real_path` is the root.

@@ -3,7 +3,11 @@
 import ./permissions { Permissions }
 
 // `parent` is a position in the tree's folders. Only the root of the file system has none.
-pub data Folder { name: Text, parent: Size?, permissions: Permissions }
+//
+// A plan may only change a folder that's in scope, or rely on it to keep anyone out. That leaves
+// out the folders above the tree, and any that's mounted twice, where a change would show in both
+// places.
+pub data Folder { name: Text, parent: Size?, permissions: Permissions, is_in_scope: Bool = true }
 
 // One hard link. The folders down to it are one route to the file.
 pub data Name { folder: Size, text: Text }
