@@ -30,3 +30,11 @@ pub fn Permissions.gives_others(self, right: Right) -> Bool {
 
   (@mode & right.bit) != 0
 }
+
+// The permissions after `chmod o-rwx`, which is the only change that a plan makes.
+pub fn Permissions.closed(self) -> Permissions {
+  claim result.mode == @mode - @mode % 8
+  claim result.user == @user and result.group == @group and result.acl == @acl
+
+  Permissions { ..self, mode: @mode & 0o7770 }
+}

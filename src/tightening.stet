@@ -1,0 +1,91 @@
+// Works out what a tree is like after some of its folders and files are closed to others.
+import ./linux { Person, allows, may_reach_file, may_reach_folder }
+import ./permissions { Permissions, Right }
+import ./team { Member, can_close_file, can_close_folder, is_named, is_on }
+import ./tree { File, Folder, Tree }
+
+// The positions of the folders and the files to close.
+pub data Changes { folders: Set<Size>, files: Set<Size> }
+
+spec fn closed_if(is_closed: Bool, permissions: Permissions) -> Permissions {
+  if is_closed { permissions.closed() } else { permissions }
+}
+
+pub spec fn is_result_of(after: Tree, before: Tree, changes: Changes) -> Bool {
+  after.folders.size == before.folders.size
+    and after.files.size == before.files.size
+    and (every at, folder in before.folders {
+      after.folders[at]
+        == Folder { ..folder, permissions: closed_if(changes.folders.has(at), folder.permissions) }
+    })
+    and every at, file in before.files {
+      after.files[at]
+        == File { ..file, permissions: closed_if(changes.files.has(at), file.permissions) }
+    }
+}
+
+// Wherever this person could get to, they have just the rights that they had.
+pub spec fn keeps_access(after: Tree, before: Tree, person: Person, right: Right) -> Bool {
+  after.folders.size == before.folders.size
+    and after.files.size == before.files.size
+    and (every at, folder in before.folders {
+      if may_reach_folder(before.folders, folder, person) {
+        allows(after.folders[at].permissions, person, right)
+          == allows(folder.permissions, person, right)
+      }
+    })
+    and every at, file in before.files {
+      if may_reach_file(before.folders, file, person) {
+        allows(after.files[at].permissions, person, right)
+          == allows(file.permissions, person, right)
+      }
+    }
+}
+
+// Closing gives nobody a right, and takes none from anyone who is named.
+pub proof fn closing_only_affects_others(permissions: Permissions, person: Person, right: Right) {
+  claim allows(permissions.closed(), person, right)
+    == (allows(permissions, person, right) and is_named(permissions, person))
+}
+
+// Each change is checked here, so that the search for them needs no proof.
+pub fn tightened(tree: Tree, team: [Member], changes: Changes) -> Tree {
+  claim is_result_of(result, tree, changes)
+  claim every person: Person, right: Right {
+    if is_on(team, person) { keeps_access(result, tree, person, right) }
+  }
+
+  var folders = List<Folder>(), files = List<File>()
+  for at, folder in tree.folders {
+    if not changes.folders.has(at) {
+      folders.push(folder)
+    } else if can_close_folder(tree, team, folder) {
+      folders.push(Folder { ..folder, permissions: folder.permissions.closed() })
+    } else {
+      panic("the plan would close a folder that the team may need")
+    }
+  }
+
+  for at, file in tree.files {
+    if not changes.files.has(at) {
+      files.push(file)
+    } else if can_close_file(tree, team, file) {
+      files.push(File { ..file, permissions: file.permissions.closed() })
+    } else {
+      panic("the plan would close a file that the team may need")
+    }
+  }
+
+  Tree { folders, files }
+}
+
+test "clears only the bits for others, and only where it's asked to" {
+  ours = Permissions { mode: 0o2775, user: 1, group: 50 }
+  folders: List<Folder> = [
+    Folder { name: "", parent: none, permissions: ours },
+    Folder { name: "pay", parent: 0, permissions: ours },
+  ]
+  changes = Changes { folders: Set.of([1]), files: Set() }
+  after = tightened(Tree { folders, files: [] }, [Member { user: none, groups: [50] }], changes)
+  expect after.folders.map(folder => folder.permissions.mode) == [0o2775, 0o2770]
+}
