@@ -61,8 +61,9 @@ pub spec fn may_enter(folders: [Folder], at: Int, person: Person) -> Bool {
   }
 }
 
-pub spec fn may_reach_folder(folders: [Folder], folder: Folder, person: Person) -> Bool {
-  if folder.parent is some(parent) { may_enter(folders, parent, person) } else { true }
+// The same for a folder's parent. Nothing stands before the root, which has none.
+pub spec fn may_pass(folders: [Folder], folder: Size?, person: Person) -> Bool {
+  if folder is some(at) { may_enter(folders, at, person) } else { true }
 }
 
 pub spec fn may_reach_file(folders: [Folder], file: File, person: Person) -> Bool {

@@ -2,9 +2,7 @@
 //
 // No account file can say for sure which groups someone isn't in, since a directory service may add
 // more. So a change only counts as safe if it's safe whatever other groups a member has.
-import ./linux {
-  Person, allows, is_for_group, is_for_user, may_enter, may_reach_file, may_reach_folder, uses_acl,
-}
+import ./linux { Person, allows, is_for_group, is_for_user, may_pass, may_reach_file, uses_acl }
 import ./permissions { Holder, Permissions }
 import ./tree { File, Folder, Tree }
 
@@ -40,89 +38,113 @@ fn has_acl(permissions: Permissions) -> Bool {
   not permissions.acl.is_empty() and (permissions.mode & 0o070) != 0
 }
 
-fn names_holder(target: Permissions, holder: Holder) -> Bool {
+spec fn is_none_of(holders: [Holder], person: Person) -> Bool {
+  every holder in holders { not includes(holder, person) }
+}
+
+// Adds everyone whom the permissions name.
+fn add_named(edit holders: List<Holder>, permissions: Permissions) {
   claim every person: Person {
-    if result and includes(holder, person) { is_named(target, person) }
+    if is_none_of(old holders, person) and not is_named(permissions, person) {
+      is_none_of(holders, person)
+    }
   }
 
-  if holder == :user(0) or holder == :user(target.user) { return true }
-  if has_acl(target) {
-    target.acl.any(grant => grant.holder == holder)
+  holders.push_unique(:user(permissions.user))
+  if has_acl(permissions) {
+    for grant in permissions.acl { holders.push_unique(grant.holder) }
   } else {
-    holder == :group(target.group)
+    holders.push_unique(:group(permissions.group))
   }
 }
 
-fn names_member(target: Permissions, member: Member) -> Bool {
+fn is_among(holders: [Holder], member: Member) -> Bool {
   claim every person: Person {
-    if result and stands_for(member, person) { is_named(target, person) }
+    if result and stands_for(member, person) { not is_none_of(holders, person) }
   }
 
-  if member.user is some(user) and names_holder(target, :user(user)) { return true }
-  member.groups.any(group => names_holder(target, :group(group)))
+  if member.user is some(user) and holders.has(:user(user)) { return true }
+  member.groups.any(group => holders.has(:group(group)))
 }
 
-// Whether the holder is either somebody else, or named by the target.
-fn is_settled(holder: Holder, member: Member, target: Permissions) -> Bool {
+// Whether the member might be this holder, given that they're none of `ruled_out`.
+fn might_be(holder: Holder, member: Member, ruled_out: [Holder]) -> Bool {
   claim every person: Person {
-    if result and stands_for(member, person) and includes(holder, person) {
-      is_named(target, person)
+    if stands_for(member, person) and is_none_of(ruled_out, person) and includes(holder, person) {
+      result
     }
   }
 
-  if holder is :user(user) and member.user is some(own) and user != own { return true }
-  names_holder(target, holder)
+  if holder is :user(user) and member.user is some(own) and user != own { return false }
+  not ruled_out.has(holder)
 }
 
-// Whether the member can only get through the gate as someone whom the target names.
-fn screens(gate: Permissions, member: Member, target: Permissions) -> Bool {
+// Whether the member might enter the gate as its owner, by its group or by its ACL.
+fn might_enter_by_name(gate: Permissions, member: Member, ruled_out: [Holder]) -> Bool {
   claim every person: Person {
-    if result and stands_for(member, person) and allows(gate, person, :execute) {
-      is_named(target, person)
+    if stands_for(member, person)
+        and is_none_of(ruled_out, person)
+        and person.user != 0
+        and is_named(gate, person)
+        and allows(gate, person, :execute) {
+      result
     }
   }
 
-  if gate.gives_others(:execute) or not is_settled(:user(gate.user), member, target) {
-    return false
-  }
-
-  if (gate.mode & 0o010) == 0 { return true }
-  if not has_acl(gate) { return is_settled(:group(gate.group), member, target) }
-  gate.acl.all(grant => (grant.rights & 1) == 0 or is_settled(grant.holder, member, target))
+  if (gate.mode & 0o100) != 0 and might_be(:user(gate.user), member, ruled_out) { return true }
+  if (gate.mode & 0o010) == 0 { return false }
+  if not has_acl(gate) { return might_be(:group(gate.group), member, ruled_out) }
+  gate.acl.any(grant => (grant.rights & 1) != 0 and might_be(grant.holder, member, ruled_out))
 }
 
-// Whether some folder on the way into `folder` screens the member.
-fn is_screened(tree: Tree, folder: Size, member: Member, target: Permissions) -> Bool {
+// Whether the member might come to the target through `folder`, and be one of the others there.
+// It supposes that they do, and climbs the route in search of a contradiction. With no folder, the
+// route isn't known.
+fn might_rely_on_others(tree: Tree, folder: Size?, member: Member, target: Permissions) -> Bool {
   claim every person: Person {
-    if result and stands_for(member, person) and may_enter(tree.folders, folder, person) {
-      is_named(target, person)
+    if stands_for(member, person)
+        and not is_named(target, person)
+        and may_pass(tree.folders, folder, person) {
+      result
     }
   }
 
-  var at = folder
+  var ruled_out: List<Holder> = [:user(0)], next = folder
+  add_named(edit ruled_out, target)
   loop {
     invariant every person: Person {
-      if may_enter(tree.folders, folder, person) { may_enter(tree.folders, at, person) }
+      if stands_for(member, person)
+          and not is_named(target, person)
+          and may_pass(tree.folders, folder, person) {
+        is_none_of(ruled_out, person) and may_pass(tree.folders, next, person)
+      }
     }
 
-    gate = tree.folders[at]
-    if gate.is_in_scope and screens(gate.permissions, member, target) { return true }
-    at = gate.parent else return false
+    if is_among(ruled_out, member) { return false }
+    gate = tree.folders[next else return true]
+    if gate.is_in_scope and not might_enter_by_name(gate.permissions, member, ruled_out) {
+      if gate.is_barrier() { return false }
+
+      // They came through as one of the others here too.
+      add_named(edit ruled_out, gate.permissions)
+    }
+
+    next = gate.parent
   }
 }
 
 pub fn can_close_folder(tree: Tree, team: [Member], folder: Folder) -> Bool {
   claim if result { folder.is_in_scope }
   claim every person: Person {
-    if result and is_on(team, person) and may_reach_folder(tree.folders, folder, person) {
+    if result and is_on(team, person) and may_pass(tree.folders, folder.parent, person) {
       is_named(folder.permissions, person)
     }
   }
 
-  folder.is_in_scope and team.all(member => {
-    names_member(folder.permissions, member)
-      or (folder.parent is some(parent) and is_screened(tree, parent, member, folder.permissions))
-  })
+  folder.is_in_scope
+    and not team.any(
+      member => might_rely_on_others(tree, folder.parent, member, folder.permissions)
+    )
 }
 
 pub fn can_close_file(tree: Tree, team: [Member], file: File) -> Bool {
@@ -132,9 +154,11 @@ pub fn can_close_file(tree: Tree, team: [Member], file: File) -> Bool {
     }
   }
 
-  team.all(member => {
-    names_member(file.permissions, member)
-      or (not file.has_unseen_names
-        and file.names.all(name => is_screened(tree, name.folder, member, file.permissions)))
+  not team.any(member => {
+    if file.has_unseen_names {
+      return might_rely_on_others(tree, none, member, file.permissions)
+    }
+
+    file.names.any(name => might_rely_on_others(tree, name.folder, member, file.permissions))
   })
 }

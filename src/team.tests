@@ -73,3 +73,11 @@ test "a file can only be closed if that's safe on every route, seen or not" {
     has_unseen_names: true,
   })
 }
+
+test "an open folder whose mode shuts out a group keeps that group from what's in it" {
+  expect can_close_inside(folder(none, each(0o705, 0o1223), 0, comp), execs, comp_team())
+
+  // Only execs get through the first, and they don't get through the second.
+  folders = [folder(none, 0o750, 0, execs), folder(0, 0o705, 0, execs), folder(1, 0o755)]
+  expect can_close_folder(Tree { folders, files: [] }, comp_team(), folders[2])
+}

@@ -1,5 +1,5 @@
 // Works out what a tree is like after some of its folders and files are closed to others.
-import ./linux { Person, allows, may_reach_file, may_reach_folder }
+import ./linux { Person, allows, may_pass, may_reach_file }
 import ./permissions { Permissions, Right }
 import ./team { Member, can_close_file, can_close_folder, is_named, is_on }
 import ./tree { File, Folder, Tree }
@@ -29,7 +29,7 @@ pub spec fn keeps_access(after: Tree, before: Tree, person: Person, right: Right
   after.folders.size == before.folders.size
     and after.files.size == before.files.size
     and (every at, folder in before.folders {
-      if may_reach_folder(before.folders, folder, person) {
+      if may_pass(before.folders, folder.parent, person) {
         allows(after.folders[at].permissions, person, right)
           == allows(folder.permissions, person, right)
       }
