@@ -1,7 +1,10 @@
 import cli
 import io
 import system
+import ./accounts
+import ./plan
 import ./protection { protections }
+import ./quoting { quoted }
 import ./report
 import ./scan { scan }
 import ./sensitive { keep_sensitive }
@@ -11,13 +14,19 @@ import ./sensitive { keep_sensitive }
 // if part of the tree couldn't be surveyed.
 data Options {
   folder: cli.File,
+  team: List<Text>,       // plan for everyone in this group to keep their access
+  member: List<Text>,     // plan for this user to keep their access
   sensitive: List<Text>,  // survey only the files that match, as in .gitignore (default: all)
   limit: Size = 10,       // show the first N entries of each list
   all: Bool,              // list everything, including the files that have two barriers
 }
 
 Options is cli.Cli {
-  folder as "FOLDER", sensitive as "--sensitive PATTERN", limit as "-n --limit N"
+  folder as "FOLDER",
+  team as "--team GROUP",
+  member as "--member USER",
+  sensitive as "--sensitive PATTERN",
+  limit as "-n --limit N"
 }
 
 table Outcome | exit_code: u8 {
@@ -27,11 +36,24 @@ table Outcome | exit_code: u8 {
   incomplete  | 3
 }
 
+fn Options.team_name(self) -> Text {
+  (@team.map(name => "group {quoted(name)}") + @member.map(name => "user {quoted(name)}")).join(
+    ", "
+  )
+}
+
 fn run(options: Options) -> Outcome {
+  team = accounts.read_team(options.team, options.member)
   found = keep_sensitive(scan(options.folder.path()), options.sensitive)
   counts = protections(found.tree)
   detail: report.Detail = if options.all { :all } else { :first(options.limit) }
-  io.with_stdout(add => add(report.survey(found, counts, detail)))
+  proposal: Text = if team.is_empty() {
+    report.no_team_hint
+  } else {
+    report.proposal(found.tree, plan.propose(found.tree, team), options.team_name(), detail)
+  }
+
+  io.with_stdout(add => add(report.survey(found, counts, detail) + proposal))
 
   if not found.gaps.is_empty() { return :incomplete }
   if counts.all(count => count.is_enough()) { :protected } else { :at_risk }

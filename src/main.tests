@@ -9,6 +9,7 @@ fn with_tree(scene: fn()) {
     ("/srv/hr/comp/pay/2026.csv", ""),
     ("/srv/hr/comp/pay/2027.csv", ""),
     ("/srv/www/index.html", ""),
+    ("/etc/group", "comp:x:50:\n"),
   ]
   scenarios.run(main, autostart: false, files: files, () => {
     chmod("/srv/hr", 0o750)
@@ -19,6 +20,10 @@ fn with_tree(scene: fn()) {
 
 fn chmod(path: Path, mode: Int) {
   main_host().run_function(() => file_details.chmod(path, mode))
+}
+
+fn give_to_comp(path: Path) {
+  main_host().run_function(() => file_details.chown(path, none, 50))
 }
 
 fn link(from: Path, at: Path) {
@@ -39,6 +44,8 @@ test "salaries that only a folder above the tree protects" with scenarios {
 
     Folders whose opening would expose the most files:
             2  /srv/hr  (mode 750, above the tree)
+
+    For a plan of tighter modes, name the team with --team or --member.
 
     """
   with_tree(() => {
@@ -114,10 +121,54 @@ test "a pattern that picks nothing is an error, and not an all-clear" with scena
   })
 }
 
+test "the plan closes the highest folder that the team's group has" with scenarios {
+  expected = """
+    Plan that keeps the access of group comp:
+      chmod o-rwx /srv/hr/comp/pay  # 2775 to 2770
+    That leaves 3 of 3 sensitive files behind two or more barriers.
+
+    """
+  with_tree(() => {
+    give_to_comp("/srv/hr/comp/pay")
+    chmod("/srv/hr/comp/pay", 0o2775)
+    result = run_command("/srv/hr/comp --team comp")
+    expect result.exit_code == 1 and result.stdout.ends_with(expected)
+
+    chmod("/srv/hr/comp/pay", 0o2770)
+    again = run_command("/srv/hr/comp --team comp")
+    expect again.exit_code == 0 and again.stdout.contains("  no changes\n")
+  })
+}
+
+test "the plan lists what it can't protect" with scenarios {
+  expected = """
+    Plan that keeps the access of group comp, user 0:
+      chmod o-rwx /srv/hr/comp/pay/2026.csv  # 644 to 640
+    That leaves 1 of 3 sensitive files behind two or more barriers.
+
+    Still at risk after the plan:
+            1  /srv/hr/comp/pay/2027.csv  (only barrier: /srv/hr)
+      unknown  /srv/hr/comp/offer.pdf  (2 barriers)
+    Closing more might lock the team out. Give those files to its group, and run this again.
+    To find a file's other links, run: find MOUNT_POINT -xdev -samefile FILE
+
+    """
+  with_tree(() => {
+    give_to_comp("/srv/hr/comp/pay/2026.csv")
+    link("/srv/hr/comp/offer.pdf", "/srv/www/offer.pdf")
+    expect run_command("/srv/hr/comp --team comp --member 0").stdout.ends_with(expected)
+  })
+}
+
 test "mistakes on the command line" with scenarios {
   with_tree(() => {
     expect run_command("x")
       == CommandResult { exit_code: 2, stderr: "one-mistake: \"x\": no such file or folder\n" }
+    expect run_command("/srv --team cmop") == CommandResult {
+      exit_code: 2,
+      stderr: "one-mistake: no group cmop is in /etc/group, so give its number\n",
+    }
+
     expect run_command("").exit_code == 2 and run_command("/srv -n -1").exit_code == 2
   })
 }

@@ -1,5 +1,7 @@
 // Words a survey for a person to read.
-import ./protection { Protection, folder_barriers }
+import ./permissions { Permissions }
+import ./plan { Plan }
+import ./protection { Protection, folder_barriers, wanted_barriers }
 import ./quoting { quoted }
 import ./risks
 import ./scan { Scan }
@@ -16,8 +18,62 @@ pub fn survey(found: Scan, protections: [Protection], detail: Detail) -> Text {
     + risk_list(found, detail)
 }
 
+pub const no_team_hint = "\nFor a plan of tighter modes, name the team with --team or --member.\n"
+
+// The list of changes is never cut short, since a part of it would pass for the whole.
+pub fn proposal(tree: Tree, plan: Plan, team_name: Str, detail: Detail) -> Text {
+  var out = "\nPlan that keeps the access of {team_name}:\n"
+  changes = commands(tree, plan)
+  for command in changes { out.add("  {command}\n") }
+  if changes.is_empty() { out.add("  no changes\n") }
+  out + "{outlook(plan)}\n" + leftover_list(plan, detail)
+}
+
+fn commands(tree: Tree, plan: Plan) -> List<Text> {
+  folders =
+    plan.changes.folders.map(at => { command(tree.folder_path(at), tree.folders[at].permissions) })
+  files = plan.changes.files.map(at => {
+    command(tree.name_path(tree.files[at].names[0]), tree.files[at].permissions)
+  })
+
+  folders + files
+}
+
+// The path is absolute, so chmod can't take it for an option.
+fn command(path: Str, now: Permissions) -> Text {
+  "chmod o-rwx {quoted(path)}  # {octal(now)} to {octal(now.closed())}"
+}
+
+fn outlook(plan: Plan) -> Text {
+  total = plan.after.files.size
+  protected = (total - plan.leftovers.size).with_commas()
+  "That leaves {protected} of {sensitive_files(total)} behind two or more barriers."
+}
+
+fn leftover_list(plan: Plan, detail: Detail) -> Text {
+  barriers = folder_barriers(plan.after)
+  weakest_first = plan.leftovers.sorted_by(left => left.protection.found())
+  var out = section("Still at risk after the plan", weakest_first, detail, left => {
+    file_lines(plan.after, barriers, plan.after.files[left.file], left.protection)
+  })
+
+  if plan.leftovers.any(left => left.protection.found() < wanted_barriers) {
+    out.add(
+      "Closing more might lock the team out. Give those files to its group, and run this again.\n"
+    )
+  }
+
+  if plan.leftovers.any(left => left.protection is :unknown(_)) {
+    out.add("To find a file's other links, run: find MOUNT_POINT -xdev -samefile FILE\n")
+  }
+
+  out
+}
+
+fn sensitive_files(count: Int) -> Text { count.with_noun("sensitive file", "sensitive files") }
+
 fn heading(found: Scan) -> Text {
-  files = found.tree.files.size.with_noun("sensitive file", "sensitive files")
+  files = sensitive_files(found.tree.files.size)
   "Survey of {quoted(found.tree.folder_path(found.top))}: {files}\n"
 }
 
@@ -37,6 +93,8 @@ fn tally(protections: [Protection]) -> Text {
   ]
   rows.map(((count, label)) => "{count_column(count)}{label}\n").join("")
 }
+
+fn octal(permissions: Permissions) -> Text { permissions.mode.to_radix(8, 3) }
 
 fn count_column(count: Int) -> Text { "{count.with_commas().pad_start(9)}  " }
 
@@ -62,7 +120,7 @@ fn risk_list(found: Scan, detail: Detail) -> Text {
   title = "Folders whose opening would expose the most files"
   section(title, risks.ranked(found.tree), detail, risk => {
     path = quoted(found.tree.folder_path(risk.folder))
-    mode = found.tree.folders[risk.folder].permissions.mode.to_radix(8, 3)
+    mode = octal(found.tree.folders[risk.folder].permissions)
     place = if risk.folder < found.top { ", above the tree" } else { "" }
     "{count_column(risk.files)}{path}  (mode {mode}{place})\n"
   })
