@@ -3,11 +3,12 @@ import io
 import system
 import ./accounts
 import ./plan
-import ./protection { protections }
+import ./protection { Protection, protections }
 import ./quoting { quoted }
 import ./report
-import ./scan { scan }
+import ./scan { Scan, scan }
 import ./sensitive { keep_sensitive }
+import ./team { Member }
 
 // Counts the mode changes between each file in FOLDER and being readable by everyone. It changes
 // nothing. Exits with 0 if every sensitive file has two barriers, 1 if not, 2 for an error, and 3
@@ -19,7 +20,8 @@ data Options {
   sensitive: List<Text>,  // survey only the files that match, as in .gitignore (default: all)
   limit: Size = 10,       // show the first N entries of each list
   all: Bool,              // list everything, including the files that have two barriers
-}
+  script: Bool,           // print just the plan, as a bash script
+} where not script or team.size + member.size > 0, "--script needs --team or --member"
 
 Options is cli.Cli {
   folder as "FOLDER",
@@ -42,18 +44,23 @@ fn Options.team_name(self) -> Text {
   )
 }
 
+fn output(options: Options, team: [Member], found: Scan, counts: [Protection]) -> Text {
+  detail: report.Detail = if options.all { :all } else { :first(options.limit) }
+  if team.is_empty() {
+    return report.survey(found, counts, detail) + report.no_team_hint
+  }
+
+  proposed = plan.propose(found.tree, team)
+  if options.script { return report.script(found, proposed, options.team_name()) }
+  report.survey(found, counts, detail)
+    + report.proposal(found.tree, proposed, options.team_name(), detail)
+}
+
 fn run(options: Options) -> Outcome {
   team = accounts.read_team(options.team, options.member)
   found = keep_sensitive(scan(options.folder.path()), options.sensitive)
   counts = protections(found.tree)
-  detail: report.Detail = if options.all { :all } else { :first(options.limit) }
-  proposal: Text = if team.is_empty() {
-    report.no_team_hint
-  } else {
-    report.proposal(found.tree, plan.propose(found.tree, team), options.team_name(), detail)
-  }
-
-  io.with_stdout(add => add(report.survey(found, counts, detail) + proposal))
+  io.with_stdout(add => add(output(options, team, found, counts)))
 
   if not found.gaps.is_empty() { return :incomplete }
   if counts.all(count => count.is_enough()) { :protected } else { :at_risk }

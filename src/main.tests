@@ -160,6 +160,28 @@ test "the plan lists what it can't protect" with scenarios {
   })
 }
 
+test "--script prints just the plan, and says if the survey had gaps" with scenarios {
+  expected = """
+    #!/bin/bash
+    # Plan for /srv that keeps the access of group comp.
+    # That leaves 3 of 3 sensitive files behind two or more barriers.
+    # Part of the tree wasn't surveyed.
+    status=0
+    trap 'status=1' ERR
+    chmod o-rwx /srv/hr/comp  # 755 to 750
+    exit $status
+
+    """
+  with_tree(() => {
+    give_to_comp("/srv/hr")
+    give_to_comp("/srv/hr/comp")
+    chmod("/srv/www", 0o311)
+    expect run_command("/srv --team comp --script")
+      == CommandResult { exit_code: 3, stdout: expected }
+    expect run_command("/srv --script").stderr.contains("--script needs --team or --member")
+  })
+}
+
 test "mistakes on the command line" with scenarios {
   with_tree(() => {
     expect run_command("x")

@@ -29,6 +29,21 @@ pub fn proposal(tree: Tree, plan: Plan, team_name: Str, detail: Detail) -> Text 
   out + "{outlook(plan)}\n" + leftover_list(plan, detail)
 }
 
+// A bash script that carries out the plan. Each change is safe alone, so it goes on after a
+// failure.
+pub fn script(found: Scan, plan: Plan, team_name: Str) -> Text {
+  var lines: List<Text> = [
+    "#!/bin/bash",
+    "# Plan for {quoted(found.tree.folder_path(found.top))} that keeps the access of {team_name}.",
+    "# {outlook(plan)}",
+  ]
+  if not found.gaps.is_empty() { lines.push("# Part of the tree wasn't surveyed.") }
+  lines.extend(["status=0", "trap 'status=1' ERR"])
+  lines.append(commands(found.tree, plan))
+  lines.push("exit $status\n")
+  lines.join("\n")
+}
+
 fn commands(tree: Tree, plan: Plan) -> List<Text> {
   folders =
     plan.changes.folders.map(at => { command(tree.folder_path(at), tree.folders[at].permissions) })

@@ -1,0 +1,94 @@
+#!/usr/bin/env python3
+"""Surveys real trees, runs the script that the program proposes, and checks the modes after."""
+import errno
+import os
+import struct
+import subprocess
+import tempfile
+
+PROGRAM = os.environ["PROGRAM"]
+OWN_GROUP = str(os.getegid())
+ACL_GROUP = 54321
+
+
+def run(*arguments):
+    return subprocess.run([PROGRAM, *arguments], capture_output=True)
+
+
+def make_file(path):
+    os.makedirs(os.path.dirname(path), exist_ok=True)
+    open(path, "w").close()
+
+
+def states(top):
+    found = {}
+    for folder, _, names in os.walk(top):
+        for path in [folder] + [os.path.join(folder, name) for name in names]:
+            stat = os.lstat(path)
+            found[path] = (stat.st_mode & 0o7777, stat.st_ctime_ns)
+    return found
+
+
+def apply_plan(top, team):
+    """Returns the new mode of each path that the plan changed."""
+    before = states(top)
+    planned = run(top, "--team", team, "--script")
+    assert planned.returncode == 1, planned
+    assert states(top) == before, "the survey changed something"
+    subprocess.run(["bash"], input=planned.stdout, check=True)
+    return {path: mode for path, (mode, _) in states(top).items() if mode != before[path][0]}
+
+
+def hostile_names(top):
+    names = [b"-rf", b"a b", b"it's", b"$(touch ran)", b"x\ntouch ran\n", b"\xff'; touch ran; '",
+             b"\x1b[2J\\", "Zoë\u202e".encode(), b"*", b"# x"]
+    for name in names:
+        make_file(top + b"/" + name + b"/pay.csv")
+        os.chmod(top + b"/" + name, 0o2755)
+    os.chmod(top, 0o750)
+
+    assert b"\x1b" not in run(top, "--all").stdout
+    assert apply_plan(top, OWN_GROUP) == {top + b"/" + name: 0o2750 for name in names}
+    assert not os.path.exists("ran")
+    assert run(top).returncode == 0
+
+
+def failed_change(top):
+    make_file(top + b"/a/pay.csv")
+    make_file(top + b"/b/pay.csv")
+    os.chmod(top, 0o750)
+    script = run(top, "--team", OWN_GROUP, "--script").stdout
+    os.rename(top + b"/a", top + b"/moved")
+    assert subprocess.run(["bash"], input=script, capture_output=True).returncode == 1
+    assert states(top)[top + b"/b"][0] == 0o750
+
+
+def let_acl_group_in(path, others):
+    no_id = 0xFFFFFFFF
+    entries = [(1, 7, no_id), (4, 5, no_id), (8, 5, ACL_GROUP), (16, 5, no_id), (32, others, no_id)]
+    stored = struct.pack("<I", 2) + b"".join(struct.pack("<HHI", *entry) for entry in entries)
+    os.setxattr(path, "system.posix_acl_access", stored)
+
+
+def team_by_acl(top):
+    make_file(top + b"/named/pay.csv")
+    make_file(top + b"/unnamed/pay.csv")
+    try:
+        let_acl_group_in(top, others=0)
+    except OSError as error:
+        if error.errno != errno.EOPNOTSUPP:
+            raise
+        with open(os.environ["SKIP_FILE"], "w") as note:
+            note.write("this disk has no ACLs, so the last case wasn't tried")
+        return
+    let_acl_group_in(top + b"/named", others=5)
+
+    # The team enters `unnamed` as others, so that has to stay open.
+    assert apply_plan(top, str(ACL_GROUP)) == {top + b"/named": 0o750}
+
+
+os.umask(0o022)
+for case in [hostile_names, failed_change, team_by_acl]:
+    # Unlike the working folder, /tmp has no closed folder above it to add to the counts.
+    with tempfile.TemporaryDirectory(dir=b"/tmp") as folder:
+        case(folder)
