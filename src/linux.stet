@@ -48,6 +48,26 @@ pub spec fn allows(permissions: Permissions, person: Person, right: Right) -> Bo
   digit_has(permissions.mode, right)
 }
 
+// Whether Linux decides for this person without looking at the bits for others.
+pub spec fn is_named(permissions: Permissions, person: Person) -> Bool {
+  if person.user == 0 or person.user == permissions.user { return true }
+  if not uses_acl(permissions) { return person.groups.has(permissions.group) }
+  any grant in permissions.acl { is_for_user(grant, person) or is_for_group(grant, person) }
+}
+
+pub spec fn enters(folders: [Folder], at: Int, person: Person) -> Bool {
+  decreases at
+
+  folder = folders.get(at) else return true
+  if not allows(folder.permissions, person, :execute) { return false }
+  if folder.parent is some(parent) and parent < at { enters(folders, parent, person) } else { true }
+}
+
+pub spec fn reads(folders: [Folder], file: File, person: Person) -> Bool {
+  allows(file.permissions, person, :read)
+    and any name in file.names { enters(folders, name.folder, person) }
+}
+
 // Whether the person might get into this folder. Those that are out of scope may let anyone by.
 pub spec fn may_enter(folders: [Folder], at: Int, person: Person) -> Bool {
   decreases at

@@ -1,4 +1,5 @@
 // Counts the mode changes that stand between each file and being readable by everyone.
+import ./linux { Person, enters, is_named, reads }
 import ./tree { File, Folder, Tree }
 
 // `at_most` is the count on the weakest route that was found. An unseen route may be weaker.
@@ -73,4 +74,23 @@ pub fn protections(tree: Tree) -> List<Protection> {
   }
 
   found
+}
+
+// A file is counted as exposed just when Linux would let a stranger read it by a name that was
+// found.
+pub proof fn zero_means_readable(folders: [Folder], file: File, count: Int, stranger: Person) {
+  require is_weakest(folders, file, count), not is_named(file.permissions, stranger)
+  require every folder in folders { not is_named(folder.permissions, stranger) }
+  claim reads(folders, file, stranger) == (count == 0)
+
+  prove every name in file.names {
+    enters(folders, name.folder, stranger) == (closed_folders(folders, name.folder) == 0)
+  } by {
+    closed_folders_stop_strangers(folders, name.folder, stranger)
+  }
+}
+
+proof fn closed_folders_stop_strangers(folders: [Folder], at: Int, stranger: Person) {
+  require every folder in folders { not is_named(folder.permissions, stranger) }
+  claim enters(folders, at, stranger) == (closed_folders(folders, at) == 0)
 }

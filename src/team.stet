@@ -2,7 +2,7 @@
 //
 // No account file can say for sure which groups someone isn't in, since a directory service may add
 // more. So a change only counts as safe if it's safe whatever other groups a member has.
-import ./linux { Person, allows, is_for_group, is_for_user, may_pass, may_reach_file, uses_acl }
+import ./linux { Person, allows, is_named, may_pass, may_reach_file, uses_acl }
 import ./permissions { Holder, Permissions }
 import ./tree { File, Folder, Tree }
 
@@ -16,13 +16,6 @@ pub spec fn stands_for(member: Member, person: Person) -> Bool {
 
 pub spec fn is_on(team: [Member], person: Person) -> Bool {
   any member in team { stands_for(member, person) }
-}
-
-// Whether Linux decides for this person without looking at the bits for others.
-pub spec fn is_named(permissions: Permissions, person: Person) -> Bool {
-  if person.user == 0 or person.user == permissions.user { return true }
-  if not uses_acl(permissions) { return person.groups.has(permissions.group) }
-  any grant in permissions.acl { is_for_user(grant, person) or is_for_group(grant, person) }
 }
 
 spec fn includes(holder: Holder, person: Person) -> Bool {

@@ -1,7 +1,7 @@
 // Works out what a tree is like after some of its folders and files are closed to others.
-import ./linux { Person, allows, may_pass, may_reach_file }
+import ./linux { Person, allows, is_named, may_pass, may_reach_file }
 import ./permissions { Permissions, Right }
-import ./team { Member, can_close_file, can_close_folder, is_named, is_on }
+import ./team { Member, can_close_file, can_close_folder, is_on }
 import ./tree { File, Folder, Tree }
 
 // The positions of the folders and the files to close.
