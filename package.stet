@@ -5,3 +5,5 @@ limits src/main.stet
   // The folders above the surveyed one count too, up to the root.
   may read anything
   only src/scan may use system.any_path
+  // Nothing reads what's in a file, apart from the two lists of accounts.
+  only src/accounts may use Fs.read
