@@ -1,0 +1,52 @@
+#!/usr/bin/env python3
+"""Surveys a wide tree, a file with many links, and a tree that's deeper than a path can name."""
+import os
+import subprocess
+import tempfile
+
+
+def make_file(path):
+    os.close(os.open(path, os.O_CREAT, 0o644))
+
+
+def wide():
+    for department in range(20):
+        for year in range(50):
+            os.makedirs(f"{department}/{year}")
+            for person in range(100):
+                make_file(f"{department}/{year}/{person}.csv")
+    return "100,000  one mistake from exposed", 20
+
+
+def many_links():
+    make_file("pay.csv")
+    for number in range(10_000):
+        os.mkdir(str(number))
+        os.link("pay.csv", f"{number}/pay.csv")
+    return "1  one mistake from exposed", 1
+
+
+def deep():
+    for _ in range(3_000):
+        os.mkdir("inner")
+        os.chdir("inner")
+        make_file("pay.csv")
+    return "3,000  one mistake from exposed", 1
+
+
+os.umask(0o022)
+for build in [wide, many_links, deep]:
+    # Unlike the working folder, /tmp has no closed folder above it to add to the counts.
+    top = tempfile.mkdtemp(dir="/tmp")
+    try:
+        os.chdir(top)
+        tally, changes = build()
+        os.chdir("/")
+        command = [os.environ["PROGRAM"], top, "--team", str(os.getegid())]
+        result = subprocess.run(command, capture_output=True, text=True, timeout=60)
+        assert result.returncode == 1, result.stderr
+        assert f" {tally}\n" in result.stdout, result.stdout[:500]
+        assert result.stdout.count("chmod o-rwx") == changes, build.__name__
+        assert "Still at risk" not in result.stdout, build.__name__
+    finally:
+        subprocess.run(["rm", "-rf", top], check=True)
