@@ -84,7 +84,6 @@ pub fn exposure_counts(tree: Tree) -> List<Size> {
   only = only_barriers(tree, barriers)
   var counts = List<Size>.filled(tree.folders.size, 0)
   for done, file in tree.files {
-    invariant counts.size == tree.folders.size
     invariant every at, count in counts {
       count == tree.files[..done].count(each => would_expose(tree.folders, at, each))
     }
