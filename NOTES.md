@@ -16,3 +16,24 @@
 5. After the plan, every sensitive file has two barriers, or else I'm told that it hasn't.
 6. The survey changes nothing, and never reads what's in a salary file.
 7. A survey that couldn't see everything never passes for a clean one.
+
+## Other rules
+- Only regular files are surveyed. A symbolic link isn't a route, and isn't followed unless it's on
+  the way to the top. The survey enters other disks that are mounted in the tree.
+- "Everyone" is someone who owns nothing on the route and is in none of its groups. A group counts as
+  closed however many people are in it.
+- A file is also unknown if it changed between the sightings of two of its names, or has more names
+  than links. The survey isn't a snapshot, so it can miss a file that's moved while it runs.
+- An unknown file's found routes are still shown, ranked and planned for. The plan also closes the
+  file itself if that's safe, as no other barrier is sure to be on its unseen routes.
+- A file that's already exposed isn't counted in any folder's ranking.
+- Patterns are written as in a .gitignore at the top, without `!`, and case matters. One matching
+  name makes a file sensitive. A pattern that matches no file is an error.
+- The plan closes the highest folders that it safely can, which may also hide files that aren't
+  sensitive. It never changes an owner, a group, a folder above the tree or one that's mounted twice.
+- If two barriers are out of reach, the plan still gives an exposed file one. It's never cut by `-n`.
+- Files aren't opened, so their own ACLs aren't read. That can only make the plan more careful.
+- Names come from /etc/group and /etc/passwd. An account in a directory service is given by number.
+  A `--member` counts as being in the groups that those files list, and possibly in any others.
+- Paths are absolute, and quoted for bash. The script goes on after a `chmod` that fails, as one does
+  on a path of 4,096 bytes or more, and then exits with 1.

@@ -68,6 +68,13 @@ test "a hard link is a route if it's in the tree, and makes the file unknown if 
   })
 }
 
+test "a route with one barrier names it, even if it's the file's own mode" with scenarios {
+  with_tree(() => {
+    chmod("/srv/www/index.html", 0o600)
+    expect run_command("/srv/www").stdout.contains("index.html  (only barrier: its own mode)\n")
+  })
+}
+
 test "--limit cuts the lists and says so, and --all lists every file" with scenarios {
   with_tree(() => {
     short = run_command("/srv/hr -n 1").stdout

@@ -1,5 +1,5 @@
 import system { FakeDisk }
-import unix { FileControl, FileInfo }
+import unix { Entry, FileControl, FileInfo }
 
 fn disk_with(paths: [Str]) -> FakeDisk {
   var disk = FakeDisk.new()
@@ -78,6 +78,22 @@ test "a folder whose ACL can't be read is a gap" {
   FileInfo.get_attribute.answer_next(:failed(:unsupported))
   FileInfo.get_attribute.answer_next(each(:failed(:other), :ok([1, 2, 3])))
   expect scan("hr/pay").gaps.map(gap => gap.path) == ["/here/hr/pay/a"]
+}
+
+test "a folder whose listing fails is a gap" {
+  FileInfo.read_folder.answer_next(:ok([Entry { name: "a", kind: :folder }]))
+  FileInfo.read_folder.answer_next(:failed(:other))
+  expect scan("hr/pay").gaps == [Gap { path: "/here/hr/pay/a", reason: :other }]
+}
+
+test "a file that has gone since it was listed is left out, and one that's now a folder is a gap" {
+  FileInfo.read_folder.answer_next(:ok([
+    Entry { name: "gone", kind: :file },
+    Entry { name: "a", kind: :file },
+  ]))
+  found = scan("hr/pay")
+  expect found.tree.files.is_empty()
+    and found.gaps == [Gap { path: "/here/hr/pay/a", reason: :changed }]
 }
 
 test "the top has to be a folder" {
