@@ -82,6 +82,9 @@ test "a folder whose ACL can't be read is a gap" {
 
 test "a folder whose listing fails is a gap" {
   FileInfo.read_folder.answer_next(:ok([Entry { name: "a", kind: :folder }]))
+
+  // The walk tries both ways to list a subfolder.
+  FileInfo.read_names.answer_next(:failed(:other))
   FileInfo.read_folder.answer_next(:failed(:other))
   expect scan("hr/pay").gaps == [Gap { path: "/here/hr/pay/a", reason: :other }]
 }
@@ -99,4 +102,9 @@ test "a file that has gone since it was listed is left out, and one that's now a
 test "the top has to be a folder" {
   expect scan("nowhere") fails io.Error { reason: :missing, .. }
   expect scan("hr/pay/three") fails io.Error { reason: :not_folder, .. }
+}
+
+test "a top whose listing fails is an error, and not an empty tree" {
+  FileInfo.read_folder.answer_next(:failed(:other))
+  expect scan("hr/pay") fails io.Error { reason: :other, .. }
 }
