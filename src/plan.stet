@@ -2,7 +2,9 @@
 import ./cover { Need }
 import ./linux { Person }
 import ./permissions { Right }
-import ./protection { Protection, folder_barriers, protections, route_barriers, wanted_barriers }
+import ./protection {
+  Protection, folder_barriers, is_protection_of, protections, route_barriers, wanted_barriers,
+}
 import ./team { Member, can_close_file, can_close_folder, is_on }
 import ./tightening { Changes, is_result_of, keeps_access, tightened }
 import ./tree { File, Folder, Tree }
@@ -17,16 +19,29 @@ pub spec fn has_second_barrier(folders: [Folder], file: File) -> Bool {
     and every name in file.names { route_barriers(folders, file, name.folder) >= 2 }
 }
 
+// The leftovers are the files that lack a second barrier, each once and with its true count. So the
+// others can be counted by subtraction.
+pub spec fn are_leftovers_of(leftovers: [Leftover], tree: Tree) -> Bool {
+  (every at, file in tree.files {
+    has_second_barrier(tree.folders, file) or any left in leftovers { left.file == at }
+  })
+    and (every left in leftovers {
+      tree.files.get(left.file) is some(file)
+        and not has_second_barrier(tree.folders, file)
+        and is_protection_of(left.protection, tree.folders, file)
+    })
+    and (every a in 0..leftovers.size, b in 0..a { leftovers[b].file < leftovers[a].file })
+    and tree.files.size - leftovers.size
+      == tree.files.count(file => has_second_barrier(tree.folders, file))
+}
+
 pub fn propose(tree: Tree, team: [Member]) -> Plan {
   claim is_result_of(result.after, tree, result.changes)
   claim every person: Person, right: Right {
     if is_on(team, person) { keeps_access(result.after, tree, person, right) }
   }
 
-  claim every at, file in result.after.files {
-    has_second_barrier(result.after.folders, file)
-      or any left in result.leftovers { left.file == at }
-  }
+  claim are_leftovers_of(result.leftovers, result.after)
 
   changes = find_changes(tree, team)
   after = tightened(tree, team, changes)
@@ -34,9 +49,7 @@ pub fn propose(tree: Tree, team: [Member]) -> Plan {
 }
 
 fn leftovers_in(tree: Tree) -> List<Leftover> {
-  claim every at, file in tree.files {
-    has_second_barrier(tree.folders, file) or any left in result { left.file == at }
-  }
+  claim are_leftovers_of(result, tree)
 
   var leftovers = List<Leftover>()
   for file, protection in protections(tree) {

@@ -41,6 +41,13 @@ pub spec fn is_weakest(folders: [Folder], file: File, count: Int) -> Bool {
     and any name in file.names { count == route_barriers(folders, file, name.folder) }
 }
 
+pub spec fn is_protection_of(protection: Protection, folders: [Folder], file: File) -> Bool {
+  match protection {
+    :known(count) => not file.has_unseen_names and is_weakest(folders, file, count)
+    :unknown(count) => file.has_unseen_names and is_weakest(folders, file, count)
+  }
+}
+
 // Returns the number of barriers down to and including each folder.
 pub fn folder_barriers(tree: Tree) -> List<Size> {
   claim result.size == tree.folders.size
@@ -58,12 +65,7 @@ pub fn folder_barriers(tree: Tree) -> List<Size> {
 // Returns the protection of each of the tree's files.
 pub fn protections(tree: Tree) -> List<Protection> {
   claim result.size == tree.files.size
-  claim every at, file in tree.files {
-    match result[at] {
-      :known(count) => not file.has_unseen_names and is_weakest(tree.folders, file, count)
-      :unknown(count) => file.has_unseen_names and is_weakest(tree.folders, file, count)
-    }
-  }
+  claim every at, file in tree.files { is_protection_of(result[at], tree.folders, file) }
 
   barriers = folder_barriers(tree)
   var found = List<Protection>()

@@ -117,12 +117,14 @@ fn add_one_to(edit counts: [Size], positions: Set<Size>) {
   }
 }
 
-// Returns the folders whose opening would expose anything, beginning with the worst.
+// Returns each folder whose opening would expose anything once, beginning with the worst.
 pub fn ranked(tree: Tree) -> List<Risk> {
   claim every risk in result {
     risk.files == tree.files.count(file => would_expose(tree.folders, risk.folder, file))
   }
 
+  claim every risk in result { risk.folder < tree.folders.size and risk.files > 0 }
+  claim every a in 0..result.size, b in 0..a { result[a].folder != result[b].folder }
   claim every at in 1..result.size { result[at - 1].files >= result[at].files }
   claim every at in 0..tree.folders.size {
     if tree.files.count(file => would_expose(tree.folders, at, file)) > 0 {
