@@ -1,4 +1,5 @@
-import ./samples { Drawn, DrawnFile, drawn_tree, file, folder }
+import ./permissions { Permissions }
+import ./samples { Drawn, DrawnFile, DrawnTeam, drawn_team, file, folder, often_open_tree }
 
 const comp: u32 = 1
 
@@ -60,16 +61,14 @@ fn model_counts(tree: Tree, changes: Changes) -> List<Int> {
 }
 
 // Makes each change that's safe and has its bit set. The folders have the low bits.
-fn safe_changes(tree: Tree, bits: Int) -> Changes {
+fn safe_changes(tree: Tree, team: [Member], bits: Int) -> Changes {
   var changes = Changes { folders: Set(), files: Set() }
   for at, each in tree.folders {
-    if (bits >> at) % 2 == 1 and can_close_folder(tree, comp_team(), each) {
-      changes.folders.add(at)
-    }
+    if (bits >> at) % 2 == 1 and can_close_folder(tree, team, each) { changes.folders.add(at) }
   }
 
   for at, each in tree.files {
-    if (bits >> (tree.folders.size + at)) % 2 == 1 and can_close_file(tree, comp_team(), each) {
+    if (bits >> (tree.folders.size + at)) % 2 == 1 and can_close_file(tree, team, each) {
       changes.files.add(at)
     }
   }
@@ -79,44 +78,60 @@ fn safe_changes(tree: Tree, bits: Int) -> Changes {
 
 fn size_of(changes: Changes) -> Int { changes.folders.size + changes.files.size }
 
-// Most generated modes are closed to others, which would leave a plan little to do.
-fn opened(drawn: Drawn, is_open: Bool) -> Drawn {
-  if is_open { Drawn { ..drawn, mode: 0o755 } } else { drawn }
-}
-
 test "does as well as making every safe change" (
   folders: [(Drawn, Bool)],
   files: [(DrawnFile, Bool)],
+  members: DrawnTeam,
 ) {
-  tree = drawn_tree(
-    folders.first_items(20).map(((drawn, is_open)) => opened(drawn, is_open)),
-    files.first_items(20)
-      .map(((drawn, is_open)) => DrawnFile { ..drawn, own: opened(drawn.own, is_open) }),
-  )
-  plan = propose(tree, comp_team())
-  best = model_counts(tree, safe_changes(tree, Int.max_value()))
-  expect model_counts(tree, plan.changes) == best
-  for at, each in tree.files {
-    expect plan.leftovers.any(left => left.file == at) == (best[at] < 2 or each.has_unseen_names)
-  }
+  tree = often_open_tree(folders.first_items(20), files.first_items(20))
+  for team in [comp_team(), drawn_team(members)] {
+    plan = propose(tree, team)
+    best = model_counts(tree, safe_changes(tree, team, Int.max_value()))
+    expect model_counts(tree, plan.changes) == best
+    for at, each in tree.files {
+      expect plan.leftovers.any(left => left.file == at) == (best[at] < 2 or each.has_unseen_names)
+    }
 
-  expect size_of(propose(plan.after, comp_team()).changes) == 0
+    expect size_of(propose(plan.after, team).changes) == 0
+  }
 }
 
 test "with no hard links, no shorter list does as well" (
   folders: [(Drawn, Bool); 5],
   files: [(Drawn, Bool); 4],
+  members: DrawnTeam,
 ) {
-  tree = drawn_tree(
-    folders.map(((drawn, is_open)) => opened(drawn, is_open)),
-    files.map(((drawn, is_open)) => {
-      DrawnFile { own: opened(drawn, is_open), other_places: [], has_unseen_names: false }
-    }),
-  )
-  changes = propose(tree, comp_team()).changes
-  counts = model_counts(tree, changes)
-  for bits in 0..1 << (tree.folders.size + tree.files.size) {
-    other = safe_changes(tree, bits)
-    expect size_of(other) >= size_of(changes) or model_counts(tree, other) != counts
+  tree = often_open_tree(folders, files.map(((own, is_open)) => {
+    (DrawnFile { own, other_places: [], has_unseen_names: false }, is_open)
+  }))
+
+  for team in [comp_team(), drawn_team(members)] {
+    changes = propose(tree, team).changes
+    counts = model_counts(tree, changes)
+    for bits in 0..1 << (tree.folders.size + tree.files.size) {
+      other = safe_changes(tree, team, bits)
+      expect size_of(other) >= size_of(changes) or model_counts(tree, other) != counts
+    }
   }
+}
+
+fn in_comp(permissions: Permissions) -> Permissions {
+  Permissions { ..permissions, group: comp, acl: [] }
+}
+
+// The two tests above take the check's word for what's safe, and would pass if it refused it all.
+test "a tree that belongs to the team's group is left with no weak route" (
+  folders: [(Drawn, Bool)],
+  files: [(DrawnFile, Bool)],
+  members: DrawnTeam,
+) {
+  drawn = often_open_tree(folders, files)
+  tree = Tree {
+    folders: drawn.folders.map(each => Folder { ..each, permissions: in_comp(each.permissions) }),
+    files: drawn.files.map(each => File { ..each, permissions: in_comp(each.permissions) }),
+  }
+
+  team = drawn_team(members).map(member => Member { ..member, groups: member.groups + [comp] })
+  plan = propose(tree, team)
+  expect plan.leftovers.all(left => left.protection is :unknown(count) and count >= 2)
 }
