@@ -1,5 +1,5 @@
 // How Linux decides who may do what, as acl(5) and path_resolution(7) describe it. Only claims use
-// this, and it calls none of the program's code.
+// this, and it calls none of the program's code. test/model.stet compares it with the kernel.
 import ./permissions { Grant, Permissions, Right }
 import ./tree { File, Folder }
 
@@ -48,6 +48,13 @@ pub spec fn allows(permissions: Permissions, person: Person, right: Right) -> Bo
   digit_has(permissions.mode, right)
 }
 
+// A file is like a folder, except that even root can't run one that has no execute bit at all.
+pub spec fn file_allows(permissions: Permissions, person: Person, right: Right) -> Bool {
+  if person.user != 0 or right is not :execute { return allows(permissions, person, right) }
+  mode = permissions.mode
+  digit_has(mode / 64, right) or digit_has(mode / 8, right) or digit_has(mode, right)
+}
+
 // Whether Linux decides for this person without looking at the bits for others.
 pub spec fn is_named(permissions: Permissions, person: Person) -> Bool {
   if person.user == 0 or person.user == permissions.user { return true }
@@ -64,7 +71,7 @@ pub spec fn enters(folders: [Folder], at: Int, person: Person) -> Bool {
 }
 
 pub spec fn reads(folders: [Folder], file: File, person: Person) -> Bool {
-  allows(file.permissions, person, :read)
+  file_allows(file.permissions, person, :read)
     and any name in file.names { enters(folders, name.folder, person) }
 }
 

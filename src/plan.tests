@@ -133,5 +133,9 @@ test "a tree that belongs to the team's group is left with no weak route" (
 
   team = drawn_team(members).map(member => Member { ..member, groups: member.groups + [comp] })
   plan = propose(tree, team)
-  expect plan.leftovers.all(left => left.protection is :unknown(count) and count >= 2)
+  for left in plan.leftovers {
+    root_needs_it_open = (tree.files[left.file].permissions.mode & 0o111) == 0o001
+      and team.any(member => (member.user else 0) == 0)
+    expect root_needs_it_open or (left.protection is :unknown(count) and count >= 2)
+  }
 }

@@ -2,8 +2,8 @@
 //
 // No account file can say for sure which groups someone isn't in, since a directory service may add
 // more. So a change only counts as safe if it's safe whatever other groups a member has.
-import ./linux { Person, allows, is_named, may_pass, may_reach_file, uses_acl }
-import ./permissions { Holder, Permissions }
+import ./linux { Person, allows, file_allows, is_named, may_pass, may_reach_file, uses_acl }
+import ./permissions { Holder, Permissions, Right }
 import ./tree { File, Folder, Tree }
 
 // Stands for anyone who has at least these groups, and who is this user if one is given.
@@ -140,6 +140,11 @@ pub fn can_close_folder(tree: Tree, team: [Member], folder: Folder) -> Bool {
     )
 }
 
+// Root can run a file as long as anyone can, and may be in any group.
+fn might_run_as_root(member: Member, target: Permissions) -> Bool {
+  (target.mode & 0o111) == 0o001 and (member.user is none or member.user == 0)
+}
+
 pub fn can_close_file(tree: Tree, team: [Member], file: File) -> Bool {
   claim every person: Person {
     if result and is_on(team, person) and may_reach_file(tree.folders, file, person) {
@@ -147,7 +152,15 @@ pub fn can_close_file(tree: Tree, team: [Member], file: File) -> Bool {
     }
   }
 
+  claim every person: Person, right: Right {
+    if result and is_on(team, person) and may_reach_file(tree.folders, file, person) {
+      file_allows(file.permissions.closed(), person, right)
+        == file_allows(file.permissions, person, right)
+    }
+  }
+
   not team.any(member => {
+    if might_run_as_root(member, file.permissions) { return true }
     if file.has_unseen_names {
       return might_rely_on_others(tree, none, member, file.permissions)
     }

@@ -81,3 +81,12 @@ test "an open folder whose mode shuts out a group keeps that group from what's i
   folders = [folder(none, 0o750, 0, execs), folder(0, 0o705, 0, execs), folder(1, 0o755)]
   expect can_close_folder(Tree { folders, files: [] }, comp_team(), folders[2])
 }
+
+test "a file isn't closed if root may be on the team, and runs it by the bit for others" {
+  tree = Tree { folders: [folder(none, 0o755)], files: [] }
+  only_others_run = file([0], 0o647, ann, comp)
+  expect not can_close_file(tree, comp_team(), only_others_run)
+  expect not can_close_file(tree, [Member { user: 0, groups: [] }], only_others_run)
+  expect can_close_file(tree, [Member { user: bob, groups: [comp] }], only_others_run)
+  expect can_close_file(tree, comp_team(), file([0], each(0o747, 0o657, 0o646), ann, comp))
+}

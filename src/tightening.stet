@@ -1,5 +1,5 @@
 // Works out what a tree is like after some of its folders and files are closed to others.
-import ./linux { Person, allows, is_named, may_pass, may_reach_file }
+import ./linux { Person, allows, file_allows, is_named, may_pass, may_reach_file }
 import ./permissions { Permissions, Right }
 import ./team { Member, can_close_file, can_close_folder, is_on }
 import ./tree { File, Folder, Tree }
@@ -36,16 +36,19 @@ pub spec fn keeps_access(after: Tree, before: Tree, person: Person, right: Right
     })
     and every at, file in before.files {
       if may_reach_file(before.folders, file, person) {
-        allows(after.files[at].permissions, person, right)
-          == allows(file.permissions, person, right)
+        file_allows(after.files[at].permissions, person, right)
+          == file_allows(file.permissions, person, right)
       }
     }
 }
 
-// Closing gives nobody a right, and takes none from anyone who is named.
+// Closing gives nobody a right. On a folder, it takes none from anyone who is named.
 pub proof fn closing_only_affects_others(permissions: Permissions, person: Person, right: Right) {
   claim allows(permissions.closed(), person, right)
     == (allows(permissions, person, right) and is_named(permissions, person))
+  claim if file_allows(permissions.closed(), person, right) {
+    file_allows(permissions, person, right)
+  }
 }
 
 // Each change is checked here, so that the search for them needs no proof.

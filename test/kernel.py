@@ -99,7 +99,7 @@ def draw_permissions(rng, usual_modes):
 
 
 def draw_case(rng, base):
-    """Builds a few folders in `base`, and returns them with a person's rights at each."""
+    """Builds a few folders and files in `base`, and returns them with a person's rights at each."""
     person = {"user": rng.choice([0] + IDS * 3), "groups": some_ids(rng)}
     folders, paths = [], []
     for at in range(5):
@@ -107,12 +107,18 @@ def draw_case(rng, base):
         folders.append({"parent": parent, "permissions": draw_permissions(rng, [0o755, 0o775])})
         paths.append(f"{paths[parent] if at > 0 else base}/{at}")
         os.mkdir(paths[at])
+    files = []
+    for at in range(3):
+        parent = rng.randrange(len(folders))
+        files.append({"parent": parent, "permissions": draw_permissions(rng, [0o644, 0o647])})
+        paths.append(f"{paths[parent]}/file {at}")
+        open(paths[-1], "w").close()
 
-    for path, entry in zip(paths, folders):
+    for path, entry in zip(paths, folders + files):
         label(path, entry["permissions"], person)
-    for entry, digit in zip(folders, rights(paths, as_root=person["user"] == 0)):
+    for entry, digit in zip(folders + files, rights(paths, as_root=person["user"] == 0)):
         entry["rights"] = digit
-    return {"person": person, "folders": folders}
+    return {"person": person, "folders": folders, "files": files}
 
 
 if __name__ == "__main__":

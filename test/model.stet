@@ -3,13 +3,13 @@
 import exec
 import io
 import json { Json }
-import /src/linux { Person, allows, digit_has, enters }
+import /src/linux { Person, allows, digit_has, enters, file_allows }
 import /src/permissions { Grant, Holder, Mode, Permissions, Right }
 import /src/tree { Folder }
 
 const helper: [u8] = embed "kernel.py"
 
-data Case is Json { person: DrawnPerson, folders: List<Entry> }
+data Case is Json { person: DrawnPerson, folders: List<Entry>, files: List<Entry> }
 data DrawnPerson is Json { user: u32, groups: List<u32> }
 data DrawnAcl is Json { owning_group: u16, users: List<(u32, u16)>, groups: List<(u32, u16)> }
 data Drawn is Json { mode: Mode, user: u32, group: u32, acl: DrawnAcl? }
@@ -56,6 +56,13 @@ fn model_allows(permissions: Permissions, person: Person, right: Right) -> Bool 
   middle and by_group.any(grant => has_right(grant.rights, right))
 }
 
+fn model_file_allows(permissions: Permissions, person: Person, right: Right) -> Bool {
+  claim result == file_allows(permissions, person, right)
+
+  if person.user == 0 and right is :execute { return (permissions.mode & 0o111) != 0 }
+  model_allows(permissions, person, right)
+}
+
 fn model_enters(folders: [Folder], at: Size, person: Person) -> Bool {
   claim result == enters(folders, at, person)
   decreases at
@@ -75,11 +82,23 @@ fn agrees(case: Case) -> Bool {
     Folder { name: "", parent: entry.parent, permissions: permissions_of(entry.permissions) }
   })
 
-  case.folders.all(entry => Right.all.all(right => {
-    reaches = if entry.parent is some(at) { model_enters(folders, at, person) } else { true }
-    has_right(entry.rights, right)
-      == (reaches and model_allows(permissions_of(entry.permissions), person, right))
-  }))
+  for (entries, are_files) in [(case.folders, false), (case.files, true)] {
+    for entry in entries {
+      permissions = permissions_of(entry.permissions)
+      reaches = if entry.parent is some(at) { model_enters(folders, at, person) } else { true }
+      for right in Right.all {
+        is_allowed = if are_files {
+          model_file_allows(permissions, person, right)
+        } else {
+          model_allows(permissions, person, right)
+        }
+
+        if has_right(entry.rights, right) != (reaches and is_allowed) { return false }
+      }
+    }
+  }
+
+  true
 }
 
 fn main() -> u8 {
