@@ -1,5 +1,7 @@
 // Works out what a tree is like after some of its folders and files are closed to others.
-import ./linux { Person, allows, file_allows, is_named, may_pass, may_reach_file }
+import ./linux {
+  Person, allows, enters, file_allows, is_named, may_enter, may_pass, may_reach_file, reads,
+}
 import ./permissions { Permissions, Right }
 import ./team { Member, can_close_file, can_close_folder, is_on }
 import ./tree { File, Folder, Tree }
@@ -48,6 +50,52 @@ pub proof fn closing_only_affects_others(permissions: Permissions, person: Perso
     == (allows(permissions, person, right) and is_named(permissions, person))
   claim if file_allows(permissions.closed(), person, right) {
     file_allows(permissions, person, right)
+  }
+}
+
+// `keeps_access` is about one step of a route at a time. This follows the whole route: the person
+// can read just the files that they could before.
+pub proof fn reads_the_same_files(after: Tree, before: Tree, changes: Changes, person: Person) {
+  require is_result_of(after, before, changes)
+  require keeps_access(after, before, person, :execute), keeps_access(after, before, person, :read)
+  claim every at, file in before.files {
+    reads(after.folders, after.files[at], person) == reads(before.folders, file, person)
+  }
+
+  prove every at in 0..before.folders.size {
+    enters(after.folders, at, person) == enters(before.folders, at, person)
+      and if enters(before.folders, at, person) { may_enter(before.folders, at, person) }
+  } by {
+    enters_the_same_folders(after, before, changes, person, at)
+  }
+}
+
+proof fn enters_the_same_folders(
+  after: Tree,
+  before: Tree,
+  changes: Changes,
+  person: Person,
+  at: Int,
+) {
+  require is_result_of(after, before, changes), keeps_access(after, before, person, :execute)
+  claim enters(after.folders, at, person) == enters(before.folders, at, person)
+  claim if enters(before.folders, at, person) { may_enter(before.folders, at, person) }
+  decreases at
+
+  if before.folders.get(at) is some(folder) and folder.parent is some(parent) {
+    enters_the_same_folders(after, before, changes, person, parent)
+  }
+}
+
+// A survey doesn't read a file's ACL. A change that's safe without it is safe with it, since every
+// ACL has an entry for the owning group.
+pub proof fn unread_acl_is_harmless(real: Permissions, person: Person, right: Right) {
+  require any grant in real.acl { grant.holder is :group(group) and group == real.group }
+
+  spec seen = Permissions { ..real, acl: [] }
+  claim if is_named(seen, person)
+      and file_allows(seen.closed(), person, right) == file_allows(seen, person, right) {
+    file_allows(real.closed(), person, right) == file_allows(real, person, right)
   }
 }
 
