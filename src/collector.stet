@@ -9,13 +9,57 @@ data Identity { device: Int, inode: Int }
 // Any link, rename or chmod moves `changed` on.
 data Version { links: Int, changed: system.FileTime }
 
+// One name that the walk met, and the position of the file that it was added to.
+data Sighting {
+  name: Name,
+  identity: Identity,
+  version: Version,
+  permissions: Permissions,
+  file: Size,
+}
+
+// Two names are joined just when they have the same inode. No name is lost or made up, and a file
+// has the permissions that were seen at one of its names.
+spec fn are_joined(files: [File], sightings: [Sighting]) -> Bool {
+  (every a in sightings, b in sightings { (a.file == b.file) == (a.identity == b.identity) })
+    and (every seen in sightings {
+      seen.file < files.size and files[seen.file].names.has(seen.name)
+    })
+    and (every at, file in files {
+      every name in file.names {
+        any seen in sightings { seen.file == at and seen.name == name }
+      }
+    })
+    and every at, file in files {
+      any seen in sightings { seen.file == at and seen.permissions == file.permissions }
+    }
+}
+
+spec fn has_one_version(sightings: [Sighting], file: Int, version: Version) -> Bool {
+  every seen in sightings { seen.file != file or seen.version == version }
+}
+
 pub type Collector {
   folders: List<Folder> = [],
   folder_ids: List<Identity> = [],
   files: List<File> = [],
   file_versions: List<Version> = [],
   file_positions: Map<Identity, Size> = Map(),
+  sightings: ProofOnly<List<Sighting>> = proof_only([]),
 }
+  claim @folder_ids.size == @folders.size and @file_versions.size == @files.size
+  claim are_joined(@files, @sightings)
+  claim every seen in @sightings { @file_positions.get(seen.identity) == seen.file }
+  claim every _, at in @file_positions { at < @files.size }
+  claim every identity, _ in @file_positions {
+    any seen in @sightings { seen.identity == identity }
+  }
+  claim every at, file in @files {
+    file.has_unseen_names == not has_one_version(@sightings, at, @file_versions[at])
+  }
+  claim every at, version in @file_versions {
+    any seen in @sightings { seen.file == at and seen.version == version }
+  }
 
 pub fn Collector.new() -> Collector { Collector {} }
 
@@ -41,11 +85,25 @@ pub fn Collector.add_folder(
 }
 
 pub fn Collector.add_file(edit self, folder: Size, text: Str, found: Metadata) {
+  claim @sightings.size == (old @sightings).size + 1 and (old @sightings).is_prefix_of(@sightings)
+  claim @sightings.last() is some(seen)
+    and seen.name.folder == folder
+    and seen.name.text == text
+    and seen.identity == Identity { device: found.device, inode: found.inode }
+    and seen.version == Version { links: found.links, changed: found.changed }
+    and seen.permissions.mode == found.mode
+    and seen.permissions.user == found.user
+    and seen.permissions.group == found.group
+
   name = Name { folder, text }
   version = Version { links: found.links, changed: found.changed }
-  at = @file_positions.get_or_insert(identity_of(found), @files.size)
+  identity = identity_of(found)
+  permissions = permissions_of(found)
+  at = @file_positions.get_or_insert(identity, @files.size)
+  @sightings =
+    proof_only(@sightings + [Sighting { name, identity, version, permissions, file: at }])
   if at == @files.size {
-    @files.push(File { names: [name], permissions: permissions_of(found) })
+    @files.push(File { names: [name], permissions })
     @file_versions.push(version)
     return
   }
@@ -56,18 +114,82 @@ pub fn Collector.add_file(edit self, folder: Size, text: Str, found: Metadata) {
   if version != @file_versions[at] { @files[at].has_unseen_names = true }
 }
 
-// A folder that's mounted in two places shows each of its links twice.
+// A link is a name in a folder. A folder that's mounted in two places shows each of its links
+// twice.
+spec fn is_same_link(a: Name, b: Name, folder_ids: [Identity]) -> Bool {
+  a.text == b.text and folder_ids.get(a.folder) == folder_ids.get(b.folder)
+}
+
+spec fn link_count(names: [Name], folder_ids: [Identity]) -> Int {
+  claim result <= names.size
+
+  last = names.last() else return 0
+  earlier = names[..names.size - 1]
+  is_repeat = any name in earlier { is_same_link(name, last, folder_ids) }
+  link_count(earlier, folder_ids) + if is_repeat { 0 } else { 1 }
+}
+
 fn distinct_links(names: [Name], folder_ids: [Identity]) -> Size {
+  claim result == link_count(names, folder_ids)
+
   if names.size == 1 { return 1 }
-  Set.of(names.map(name => (folder_ids[name.folder], name.text[..]))).size
+  var links = Set<(Identity, Text)>()
+  for at, name in names {
+    invariant links.size == link_count(names[..at], folder_ids)
+    invariant every each in names[..at] {
+      folder_ids.get(each.folder) is some(id) and links.has((id, each.text))
+    }
+
+    invariant every link in links {
+      any each in names[..at] {
+        folder_ids.get(each.folder) == link.0 and each.text == link.1
+      }
+    }
+
+    links.add((folder_ids[name.folder], name.text))
+  }
+
+  links.size
 }
 
 // `top` is the position of the folder that the survey was asked for.
 pub fn Collector.finish(take self, top: Size) -> Tree {
-  var sightings = Map<Identity, Int>(), folders = take @folders
-  for id in @folder_ids { sightings.increment(id) }
+  claim are_joined(result.files, old @sightings)
+
+  // A file is known just when it was the same at each sighting, and every link that it had was met.
+  claim every seen in old @sightings {
+    result.files[seen.file].has_unseen_names
+      == not (has_one_version(old @sightings, seen.file, seen.version)
+        and link_count(result.files[seen.file].names, old @folder_ids) == seen.version.links)
+  }
+
+  // So whatever counts as a link, a file with fewer names than links is never known.
+  claim every seen in old @sightings {
+    result.files[seen.file].has_unseen_names
+      or result.files[seen.file].names.size >= seen.version.links
+  }
+
+  // A folder is as it was added, and is in scope unless it's above the top or was met twice.
+  claim result.folders.size == (old @folders).size
+  claim every at, folder in old @folders {
+    result.folders[at] == Folder {
+      ..folder,
+      is_in_scope: at >= top and (old @folder_ids).count_of((old @folder_ids)[at]) == 1,
+    }
+  }
+
+  var mounts = Map<Identity, Int>()
+  for at, id in @folder_ids {
+    invariant every each: Identity {
+      (mounts.get(each) else 0) == @folder_ids[..at].count_of(each)
+    }
+
+    mounts.increment(id)
+  }
+
+  var folders = take @folders
   for at, edit folder in folders {
-    folder.is_in_scope = at >= top and sightings.get(@folder_ids[at]) == 1
+    folder.is_in_scope = at >= top and mounts.get(@folder_ids[at]) == 1
   }
 
   var files = take @files

@@ -67,3 +67,41 @@ test "a folder is in scope unless it's above the top or mounted twice" {
   expect collector.finish(top).folders.map(folder => folder.is_in_scope)
     == [false, true, false, true, false]
 }
+
+type Few = Size where it < 3
+
+// A link that's really on the disk. If it's not in the tree, the walk never meets it.
+data Link { folder: Few, text: Few, inode: Few, device: Few, is_in_tree: Bool }
+
+fn is_same_file(a: Link, b: Link) -> Bool { a.inode == b.inode and a.device == b.device }
+
+test "a file is unknown just when a link is outside the tree, however the rest are mounted" (
+  drawn: [Link],
+  second_mounts: [Few],
+) {
+  var links = List<Link>()
+  for link in drawn {
+    if not links.any(other => other.folder == link.folder and other.text == link.text) {
+      links.push(link)
+    }
+  }
+
+  var collector = with_root(), met = List<(Name, Link)>()
+  for folder in List<Size>.filled_by(3, n => n) + second_mounts.map(n => Size(n)) {
+    at = collector.add_folder(0, "mount", found(100 + folder))
+    for link in links.filter(link => link.folder == folder and link.is_in_tree) {
+      count = links.count(other => is_same_file(other, link))
+      collector.add_file(at, "{link.text}", found(link.inode, count, link.device))
+      met.push((Name { folder: at, text: "{link.text}" }, link))
+    }
+  }
+
+  files = collector.finish(0).files
+  expect files.sum(file => file.names.size) == met.size
+  for (name, link) in met {
+    file = files.first_where(file => file.names.has(name)) else panic("a name was lost")
+    expect file.names == met.filter(each => is_same_file(each.1, link)).map(each => each.0)
+    expect file.has_unseen_names
+      == links.any(other => is_same_file(other, link) and not other.is_in_tree)
+  }
+}
