@@ -15,27 +15,79 @@ pub PatternError is Shown {
   }
 }
 
+spec fn is_picked(found: Scan, patterns: [Text], file: Int) -> Bool {
+  any text in patterns {
+    GitPattern.parse(text) is some(pattern)
+      and any at in matching_files(found, pattern) { at == file }
+  }
+}
+
 // Keeps each file that has a matching name, along with its other names. With no patterns, every
 // file is sensitive. A pattern that matches nothing fails, since a typo would give an all-clear.
 pub fn keep_sensitive(take found: Scan, patterns: [Text]) -> Scan {
-  if patterns.is_empty() { return found }
-
-  var is_sensitive = List.filled(found.tree.files.size, false)
-  for text in patterns {
-    pattern = GitPattern.parse(text) else fail PatternError.malformed(text)
-    matching = matching_files(found, pattern)
-    if matching.is_empty() { fail PatternError.unmatched(text) }
-    for at in matching { is_sensitive[at] = true }
+  // Narrowing the survey hides no gap, and takes no folder off a route.
+  claim if succeeds {
+    result.gaps == (old found).gaps
+      and result.top == (old found).top
+      and result.tree.folders == (old found).tree.folders
   }
 
+  // It keeps just the files that some pattern picks, each once and unchanged.
+  claim if succeeds {
+    result.tree.files
+      == range_list(0, (old found).tree.files.size)
+        .filter(at => patterns.is_empty() or is_picked(old found, patterns, at))
+        .map(at => (old found).tree.files[at])
+  }
+
+  if patterns.is_empty() { return found }
+
+  is_sensitive = picked_files(found, patterns)
   Scan { tree, top, gaps } = take found
   Tree { folders, files } = take tree
+  spec all_files = files
   var kept = List<File>()
   for at, file in take files {
+    invariant kept
+      == range_list(0, at).filter(each => is_sensitive[each]).map(each => all_files[each])
+
     if is_sensitive[at] { kept.push(file) }
   }
 
   Scan { tree: Tree { folders, files: kept }, top, gaps }
+}
+
+// Returns, for each file, whether any pattern picks it.
+fn picked_files(found: Scan, patterns: [Text]) -> List<Bool> {
+  claim if succeeds {
+    result.size == found.tree.files.size
+      and every at, flag in result { flag == is_picked(found, patterns, at) }
+  }
+
+  claim if succeeds {
+    every text in patterns {
+      GitPattern.parse(text) is some(pattern) and matching_files(found, pattern).size > 0
+    }
+  }
+
+  var is_sensitive = List.filled(found.tree.files.size, false)
+  for done, text in patterns {
+    invariant every at, flag in is_sensitive { flag == is_picked(found, patterns[..done], at) }
+
+    pattern = GitPattern.parse(text) else fail PatternError.malformed(text)
+    matching = matching_files(found, pattern)
+    if matching.is_empty() { fail PatternError.unmatched(text) }
+    spec before = is_sensitive
+    for marked, at in matching {
+      invariant every each, flag in is_sensitive {
+        flag == (before[each] or any other in matching[..marked] { other == each })
+      }
+
+      is_sensitive[at] = true
+    }
+  }
+
+  is_sensitive
 }
 
 // `prefix` is a folder's path from the top, with a slash after each name.
