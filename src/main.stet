@@ -2,7 +2,7 @@ import cli
 import io
 import system
 import ./accounts
-import ./plan
+import ./plan { has_second_barrier }
 import ./protection { Protection, protections }
 import ./quoting { quoted }
 import ./report
@@ -57,6 +57,21 @@ fn output(options: Options, team: [Member], found: Scan, counts: [Protection]) -
 }
 
 fn run(options: Options) -> Outcome {
+  claim if succeeds {
+    any scan(_) returned whole { (result is :incomplete) == (whole.gaps.size > 0) }
+  }
+
+  claim if succeeds and result is not :incomplete {
+    any keep_sensitive(_, _) returned found {
+      result
+        == if every file in found.tree.files { has_second_barrier(found.tree.folders, file) } {
+          Outcome.protected
+        } else {
+          Outcome.at_risk
+        }
+    }
+  }
+
   team = accounts.read_team(options.team, options.member)
   found = keep_sensitive(scan(options.folder.path()), options.sensitive)
   counts = protections(found.tree)
@@ -67,6 +82,17 @@ fn run(options: Options) -> Outcome {
 }
 
 fn main() -> u8 {
+  // The numbers are written out, since they're what other scripts rely on.
+  claim if run failed { result == 2 }
+  claim every run(_) returned outcome {
+    result == match outcome {
+      :protected => 0
+      :at_risk => 1
+      :error => 2
+      :incomplete => 3
+    }
+  }
+
   options = cli.read<Options>("one-mistake") catch e { return cli.report(e) }
   outcome = run(options) catch e {
     return io.report(Outcome.error.exit_code, "one-mistake: {system.unquoted_line("{e}")}")

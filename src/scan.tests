@@ -108,3 +108,12 @@ test "a top whose listing fails is an error, and not an empty tree" {
   FileInfo.read_folder.answer_next(:failed(:other))
   expect scan("hr/pay") fails io.Error { reason: :other, .. }
 }
+
+test "whatever fails, a scan that reports no gap has read the whole tree" {
+  file_details.make_hard_link("hr/pay/a/one", "hr/pay/b/again")
+  whole = scan("hr/pay")
+  simulate(() => {
+    found = scan("hr/pay") catch _ { return }
+    expect found.tree == whole.tree or not found.gaps.is_empty()
+  })
+}
