@@ -63,7 +63,8 @@ def label(path, permissions, person=None):
         entries = [(1, no_id, 0), (4, no_id, acl["owning_group"]), (16, no_id, 0), (32, no_id, 0)]
         entries += [(2, user(number), digit) for number, digit in acl["users"]]
         entries += [(8, group(number), digit) for number, digit in acl["groups"]]
-        stored = b"".join(struct.pack("<HHI", tag, digit, who) for tag, who, digit in sorted(entries))
+        entries.sort()
+        stored = b"".join(struct.pack("<HHI", tag, digit, who) for tag, who, digit in entries)
         os.setxattr(path, "system.posix_acl_access", struct.pack("<I", 2) + stored)
     os.chmod(path, permissions["mode"])
 

@@ -1,0 +1,220 @@
+#!/usr/bin/env python3
+"""Draws real trees, checks what the program prints against the kernel, runs the plan's script,
+and surveys again. To repeat one tree, give its seed as an argument."""
+import collections
+import itertools
+import os
+import random
+import re
+import shlex
+import subprocess
+import sys
+import tempfile
+
+import kernel
+from kernel import IDS, SPARE_IDS
+
+PEOPLE = [
+    {"user": user, "groups": groups}
+    for user in [0] + IDS
+    for size in range(len(IDS) + 1)
+    for groups in itertools.combinations(IDS, size)
+]
+met = collections.Counter()
+
+
+class Tree:
+    """A drawn tree on the disk, and one folder above it. Each file is a list of its names."""
+
+    def __init__(self, rng, base):
+        self.top = f"{base}/above/top"
+        self.folders = [f"{base}/above", self.top]
+        for at in range(rng.randrange(7)):
+            self.folders.append(f"{rng.choice(self.folders[1:])}/dir {at}")
+        for folder in self.folders:
+            os.mkdir(folder)
+        os.symlink(base, f"{rng.choice(self.folders[1:])}/shortcut.csv")
+
+        self.files, self.outside = [], {}
+        for at in range(rng.randrange(1, 7)):
+            names = [f"{rng.choice(self.folders[1:])}/it's{at}-{link}.{rng.choice(['csv', 'txt'])}"
+                     for link in range(rng.choice([1, 1, 2, 3]))]
+            open(names[0], "w").close()
+            if rng.random() < 0.1:
+                self.outside[names[0]] = f"{base}/outside {at}"
+                os.link(names[0], self.outside[names[0]])
+            for name in names[1:]:
+                os.link(names[0], name)
+            self.files.append(names)
+
+        self.paths = self.folders + sum(self.files, []) + list(self.outside.values())
+        self.permissions = {}
+        for path in self.folders:
+            self.permissions[path] = kernel.draw_permissions(rng, [0o755, 0o755, 0o750])
+        for names in self.files:
+            self.permissions[names[0]] = kernel.draw_permissions(rng, [0o644, 0o644, 0o647])
+        self.label()
+
+    def label(self, person=None):
+        for path, permissions in self.permissions.items():
+            kernel.label(path, permissions, person)
+
+    def everyones_rights(self):
+        found = []
+        for person in PEOPLE:
+            self.label(person)
+            found.append(kernel.rights(self.paths, as_root=person["user"] == 0))
+        self.label()
+        return found
+
+    def barriers(self, name):
+        route = [path for path in self.folders if name.startswith(f"{path}/")]
+        closed = [path for path in route if not mode(path) & 1]
+        return closed + ([] if mode(name) & 4 else ["its own mode"])
+
+    def count(self, names):
+        return min(len(self.barriers(name)) for name in names)
+
+    def shown_count(self, names):
+        return "unknown" if names[0] in self.outside else str(self.count(names))
+
+    def at_risk(self, files):
+        return [names for names in files if names[0] in self.outside or self.count(names) < 2]
+
+    def exposed(self, files):
+        """Returns those of the files that the kernel lets a stranger read by a name in the tree."""
+        rights = dict(zip(self.paths, kernel.rights(self.paths)))
+        return [names for names in files if any(rights[name] & 4 for name in names)]
+
+
+def mode(path):
+    return os.lstat(path).st_mode & 0o7777
+
+
+def survey(tree, options, **how):
+    command = [os.environ["PROGRAM"], tree.top, "--all", *options]
+    return subprocess.run(command, capture_output=True, text=True, timeout=60, **how)
+
+
+def check_listed(tree, text, files):
+    """Checks that the text lists just these files, each with its count and all of its routes."""
+    listed = []
+    file_line = r"^ +(\d+ |unknown |also) (.*)  \((?!mode)(.*)\)$"
+    for label, path, remark in re.findall(file_line, text, re.M):
+        [name] = shlex.split(path)
+        barriers = tree.barriers(name)
+        if len(barriers) == 1:
+            assert " ".join(shlex.split(remark)) == f"only barrier: {barriers[0]}", name
+        else:
+            assert remark == (f"{len(barriers)} barriers" if barriers else "no barrier"), name
+        if label != "also":
+            listed.append((label.strip(), []))
+        listed[-1][1].append(name)
+    assert sorted((label, sorted(names)) for label, names in listed) == sorted(
+        (tree.shown_count(names), sorted(names)) for names in files), text
+
+
+def check_survey(tree, files, options):
+    """Returns the part of the report that's about the plan."""
+    result = survey(tree, options)
+    assert result.returncode == (1 if tree.at_risk(files) else 0), result
+    met[f"exit code {result.returncode}"] += 1
+    report, plan = result.stdout.split("\nPlan that keeps")
+    check_listed(tree, report, files)
+
+    exposed = tree.exposed(files)
+    assert exposed == [names for names in files if tree.count(names) == 0]
+    heading, *tally = report.splitlines()[:5]
+    assert heading.startswith(f"Survey of {tree.top}: {len(files)} sensitive file")
+    shown = [tree.shown_count(names) for names in files]
+    safe = len(files) - len(tree.at_risk(files))
+    expected = [shown.count("0"), shown.count("1"), safe, shown.count("unknown")]
+    assert [int(line.split()[0]) for line in tally] == expected, report
+    open_unknown = sum(names[0] in tree.outside for names in exposed)
+    remark = f" ({open_unknown} readable by everyone now)" if open_unknown else ""
+    assert tally[3].endswith(f"with unknown protection{remark}"), report
+
+    # Make each mistake for real, and see what it exposes.
+    risks = []
+    for folder in tree.folders:
+        before = mode(folder)
+        os.chmod(folder, before | 0o007)
+        if gain := len(tree.exposed(files)) - len(exposed):
+            risks.append((gain, folder, before))
+            met["ranked folder"] += 1
+        os.chmod(folder, before)
+    ranking = [(int(gain), shlex.split(path)[0], int(octal, 8))
+               for gain, path, octal in re.findall(r"^ +(\d+)  (.*)  \(mode (\d+)", report, re.M)]
+    assert sorted(ranking) == sorted(risks), report
+    assert [risk[0] for risk in ranking] == sorted((risk[0] for risk in risks), reverse=True)
+    return plan
+
+
+def check_as_stranger(tree):
+    """Someone who can't see everything is never given a report that passes for a whole one."""
+    rights = kernel.rights(tree.folders[1:])
+    result, whole = survey(tree, [], preexec_fn=kernel.give_up_capabilities), survey(tree, [])
+    if result.returncode == 2:
+        assert rights[0] & 5 != 5 and result.stdout == "", result
+    elif result.returncode == 3:
+        assert any(digit & 5 != 5 for digit in rights) and "Not surveyed" in result.stdout, result
+        met["gap"] += 1
+    else:
+        assert (result.returncode, result.stdout) == (whole.returncode, whole.stdout), result
+
+
+def check_tree(rng, tree):
+    groups, users = rng.choice([([1], []), ([1], []), ([1, 2], []), ([], [1]), ([1], [2])])
+    options = [f"--team={SPARE_IDS + n}" for n in groups]
+    options += [f"--member={SPARE_IDS + n}" for n in users]
+    files = [names for names in tree.files if any(name.endswith(".csv") for name in names)]
+    if files and rng.random() < 0.3:
+        options.append("--sensitive=*.csv")
+    else:
+        files = tree.files
+
+    check_as_stranger(tree)
+    plan = check_survey(tree, files, options)
+    rights_before = tree.everyones_rights()
+    script = survey(tree, options + ["--script"]).stdout
+    subprocess.run(["bash"], input=script, text=True, check=True)
+
+    # The script made just the changes that the report showed.
+    changed = []
+    for path, permissions in tree.permissions.items():
+        if mode(path) != permissions["mode"]:
+            assert path != tree.folders[0] and mode(path) == permissions["mode"] & 0o7770
+            changed.append((os.lstat(path).st_ino, permissions["mode"], mode(path)))
+            permissions["mode"] = mode(path)
+            met["closed folder" if path in tree.folders else "closed file"] += 1
+    shown = [(os.lstat(shlex.split(path)[0]).st_ino, int(old, 8), int(new, 8)) for path, old, new
+             in re.findall(r"^  chmod o-rwx (.*)  # (\d+) to (\d+)$", plan, re.M)]
+    assert sorted(changed) == sorted(shown), plan
+
+    for person, before, after in zip(PEOPLE, rights_before, tree.everyones_rights()):
+        if person["user"] in users or set(person["groups"]) & set(groups):
+            assert after == before, f"{person} is on the team, and lost a right"
+        assert all(new & ~old == 0 for old, new in zip(before, after)), f"{person} gained a right"
+
+    left = tree.at_risk(files)
+    met["leftover"] += len(left)
+    assert f"That leaves {len(files) - len(left)} of {len(files)} sensitive" in plan
+    check_listed(tree, plan, left)
+    assert "  no changes\n" in check_survey(tree, files, options)
+
+
+kernel.skip_unless_available()
+for seed in map(int, sys.argv[1:] or range(150)):
+    # Unlike the working folder, /tmp has no closed folder above it to add to the counts.
+    with tempfile.TemporaryDirectory(dir="/tmp") as folder:
+        os.chmod(folder, 0o755)
+        seeded = random.Random(seed)
+        try:
+            check_tree(seeded, Tree(seeded, folder))
+        except AssertionError as error:
+            raise AssertionError(f"the tree with seed {seed} failed") from error
+
+# The draws have to go on reaching each kind of case.
+kinds = ["exit code 0", "exit code 1", "gap", "ranked folder", "closed folder", "closed file",
+         "leftover"]
+assert sys.argv[1:] or all(met[kind] >= 10 for kind in kinds), met
