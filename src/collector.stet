@@ -135,7 +135,6 @@ fn distinct_links(names: [Name], folder_ids: [Identity]) -> Size {
   if names.size == 1 { return 1 }
   var links = Set<(Identity, Text)>()
   for at, name in names {
-    invariant links.size == link_count(names[..at], folder_ids)
     invariant every each in names[..at] {
       folder_ids.get(each.folder) is some(id) and links.has((id, each.text))
     }

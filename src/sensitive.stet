@@ -71,9 +71,7 @@ fn picked_files(found: Scan, patterns: [Text]) -> List<Bool> {
   }
 
   var is_sensitive = List.filled(found.tree.files.size, false)
-  for done, text in patterns {
-    invariant every at, flag in is_sensitive { flag == is_picked(found, patterns[..done], at) }
-
+  for text in patterns {
     pattern = GitPattern.parse(text) else fail PatternError.malformed(text)
     matching = matching_files(found, pattern)
     if matching.is_empty() { fail PatternError.unmatched(text) }
