@@ -53,26 +53,46 @@ number, 2 for an error, and 3 if part of the tree couldn't be surveyed. Run it a
 list every folder. A million files take about 4 seconds and 330 MB.
 
 It doesn't see routes through mounts outside the tree or through network shares, or any access
-control other than modes and POSIX ACLs.
+control other than modes and POSIX ACLs. If a single file is bind-mounted at a second place in the
+tree, that place passes for one of its hard links.
 
 ## How sure it is
 
-**Proved,** for the tree as it was read:
+**Proved,** from what the walk reported up to the numbers and changes that are handed to the printer:
+- Two names are joined just when they have the same device and inode, and none is lost or made up.
+  A file has a known count just when it was the same at each sighting and all its links were met.
+- `--sensitive` keeps just the files that a pattern matched, with all their names, and hides nothing
+  that couldn't be surveyed. Which files a pattern matches is only tested.
 - A file's count is that of its weakest route, and is 0 just when a stranger could read it by one of
-  the names that were found. A file that's marked as having unseen names is never given a known count.
+  the names that were found.
 - The number beside a folder is exactly how many files its opening would expose. The ranking is in
-  order, and misses no folder that would expose any.
+  order, and has each folder that would expose any once, and no other.
 - The plan only clears the bits for others, which gives nobody a right.
-- After the plan, each sensitive file has two barriers on every route or is among those still at risk.
+- The files still at risk are just those that lack two barriers after the plan or have unseen names,
+  each once and with its count. So the number that are left safe is exact.
+- A survey that finishes exits with 3 just when the walk reported a gap, and otherwise with 0 just
+  when every sensitive file is known to have two barriers. One that fails exits with 2.
 
 **Checked on every run:** no change in the plan takes a right from anyone on the team, whatever other
-groups they're in. The check is proved against the model of Linux's rules in src/linux.stet. That
-model is written from the manuals, and hasn't been compared with a kernel.
+groups they're in. The check is proved against the model of Linux's rules in src/linux.stet. It's
+also proved that the team then reads the same files, and that a file's unread ACL can't make a safe
+change unsafe.
 
 **Enforced by the build:** it can't change a file, and only the lookup in /etc/group and /etc/passwd
 can read a file's contents.
 
-**Only tested:** reading the tree and its ACLs, noticing missing links and folders that can't be read,
-patterns, account names, the printed report and script, and the exit codes. So is the search for the
-plan: that it does as well as every change that passes the check would, and that no shorter list does
-if there are no hard links. With hard links, the list is short but may not be the shortest.
+**Tested against the kernel,** if the tests run as root and /tmp has ACLs, and skipped otherwise:
+- test/model.stet compares the model with Linux on 3,000 drawn trees, with ACLs and for root too.
+- test/drawn.py draws 150 real trees and checks the counts, routes, tally, ranking and exit code. It
+  runs each plan's script, compares the rights of 32 people before and after, and surveys again.
+
+Neither changes to another user. They give the files the test's own ids where the person's would be,
+and ask access(2) with no capabilities. So someone in several groups is tried as one group with
+several ACL entries.
+
+**Only tested:** reading the tree and its ACLs, noticing what can't be read (also on a failing disk),
+patterns, account names, and the printed report and script. Folders that are mounted twice are tried
+only with made-up metadata. The search for the plan is tested too: that it does as well as every
+change that passes the check would, that it protects a tree that's in the team's group, and that no
+shorter list does as well if there are no hard links. With hard links, the list is short but may not
+be the shortest.
