@@ -1,5 +1,7 @@
 // These tests run the real main on a simulated machine.
 import file_details
+import io
+import sim
 import server/scenarios { CommandResult, main_host, run_command, start_command }
 
 // /srv/hr is closed, and far above the salaries. The rest is 755 or 644, apart from offer.pdf.
@@ -207,5 +209,27 @@ test "a reader that goes away ends the tool with 141" with scenarios {
     process = start_command("/srv")
     process.close_output()
     expect process.wait_for_exit(1m) == 141
+  })
+}
+
+fn rename(from: Path, to: Path) { main_host().run_function(() => io.rename(from, to)) }
+
+const most_operations = 90
+
+// Makes the change just before that file operation of the survey's, if it has so many.
+fn survey_during(command: Str, operation: Int, change: concurrent fn()) -> CommandResult {
+  (result, changed) =
+    sim.pause_at_file_operation(operation, 1m, () => run_command(command), _ => change())
+  if operation == most_operations { expect changed is none }  // So no operation was left out.
+  result
+}
+
+test "an exposed file that's moved during the survey doesn't leave an all-clear" with scenarios {
+  operation = each(1..=most_operations)
+  (from, to): (Path, Path) =
+    each(("/srv/www", "/srv/site"), ("/srv/www/index.html", "/srv/index.html"))
+  with_tree(() => {
+    chmod("/srv/hr/comp", 0o750)
+    expect survey_during("/srv", operation, () => rename(from, to)).exit_code is 1 | 3
   })
 }
