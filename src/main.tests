@@ -233,3 +233,47 @@ test "an exposed file that's moved during the survey doesn't leave an all-clear"
     expect survey_during("/srv", operation, () => rename(from, to)).exit_code is 1 | 3
   })
 }
+
+// What someone else might do to the tree.
+type Edit = move(Path, Path) | link(Path, Path) | remove(Path) | chmod(Path, Int)
+
+fn Edit.apply(self) {
+  match self {
+    :move(from, to) => rename(from, to)
+    :link(from, at) => link(from, at)
+    :remove(path) => main_host().run_function(() => io.remove_tree(path))
+    :chmod(path, mode) => chmod(path, mode)
+  }
+}
+
+// The moves go to both ends of the walk, and out of the tree.
+fn each_edit() -> Edit {
+  path: Path = each("/srv/hr/comp/pay", "/srv/www/index.html")
+  each(
+    Edit.move(path, "/srv/a"),
+    Edit.move(path, "/srv/hr/z"),
+    Edit.move(path, "/outside"),
+    Edit.link("/srv/hr/comp/offer.pdf", "{path}.link"),
+    Edit.remove(path),
+    Edit.chmod(path, 0o700),
+  )
+}
+
+test "whenever the tree changes, a survey shows it as it was or as it is, or says that it can't"
+    with scenarios {
+  change = each_edit()
+  operation = each(1..=most_operations)
+  with_tree(() => {
+    before = run_command("/srv --all")
+    during = survey_during("/srv --all", operation, () => change.apply())
+    after = run_command("/srv --all")
+    expect before.exit_code == 1 and after.exit_code is 0 | 1
+
+    // A file that gains a link between two sightings is unknown, which is a way to say so.
+    if change is :link(_, _) and during.stdout.contains(" 1  with unknown protection") {
+      expect during.exit_code is 1 | 3
+    } else {
+      expect during == before or during == after or during.exit_code is 2 | 3
+    }
+  })
+}
