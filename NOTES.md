@@ -23,7 +23,9 @@
 - "Everyone" is someone who owns nothing on the route and is in none of its groups. A group counts as
   closed however many people are in it.
 - A file is also unknown if it changed between the sightings of two of its names, or has more names
-  than links. The survey isn't a snapshot, so it can miss a file that's moved while it runs.
+  than links.
+- A folder in which anything is added, removed or renamed while the survey runs is listed as not
+  surveyed, since a file may have been missed. The survey tells by the folder's change time.
 - An unknown file's found routes are still shown, ranked and planned for. The plan also closes the
   file itself if that's safe, as no other barrier is sure to be on its unseen routes.
 - A file that's already exposed isn't counted in any folder's ranking.

@@ -49,8 +49,8 @@ To carry out the plan, save it, read it and run it while the tree is still as it
 | `--script` | Print just the plan, as a bash script |
 
 It exits with 0 if every sensitive file has two barriers now, 1 if any has fewer or an unknown
-number, 2 for an error, and 3 if part of the tree couldn't be surveyed. Run it as someone who can
-list every folder. A million files take about 4 seconds and 330 MB.
+number, 2 for an error, and 3 if part of the tree couldn't be surveyed or changed meanwhile. Run it
+as someone who can list every folder. A million files take about 4 seconds and 330 MB.
 
 It doesn't see routes through mounts outside the tree or through network shares, or any access
 control other than modes and POSIX ACLs. If a single file is bind-mounted at a second place in the

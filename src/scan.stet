@@ -3,7 +3,7 @@ import file_details
 import file_trees { WalkAction, WalkEntry }
 import io
 import system
-import unix { FileInfo }
+import unix { FileInfo, Metadata }
 import ./acl
 import ./collector { Collector }
 import ./permissions { Grant }
@@ -14,6 +14,13 @@ pub data Gap { path: Text, reason: system.FsError }
 
 // `top` is the position of the folder that was asked for. Those before it are the ones above it.
 pub data Scan { tree: Tree, top: Size, gaps: List<Gap> }
+
+// Adding, removing or renaming anything in a folder gives it a new stamp, as does a chmod.
+data Stamp { device: Int, inode: Int, changed: system.FileTime }
+
+fn stamp_of(found: Metadata) -> Stamp {
+  Stamp { device: found.device, inode: found.inode, changed: found.changed }
+}
 
 pub fn scan(path: Path) -> Scan {
   // A symbolic link on the way isn't a route of its own, so go by where the folder really is.
@@ -31,15 +38,38 @@ pub fn scan(path: Path) -> Scan {
   top = collector.add_folder(parent, name else "", found, grants)
 
   var gaps = List<Gap>(), route: List<Size> = [top]
+  var stamps: List<(Size, Stamp)> = [(top, stamp_of(found))]
   file_trees.walk_in(folder, entry => {
-    visit(edit collector, edit route, entry) catch e {
+    visit(edit collector, edit route, edit stamps, entry) catch e {
       below = system.decode_file_name(entry.relative_path)
       gaps.push(Gap { path: "{real_path.trim_suffix("/")}/{below}", reason: e.reason })
       :skip
     }
   })
 
-  Scan { tree: collector.finish(top), top, gaps }
+  // A file that was moved may have slipped past the walk, but its folder's stamp shows the move.
+  tree = collector.finish(top)
+  latest = folder_stamps(folder)
+  for (at, stamp) in stamps {
+    if not latest.has(stamp) {
+      gaps.push(Gap { path: tree.folder_path(at), reason: :changed })
+    }
+  }
+
+  Scan { tree, top, gaps }
+}
+
+// Returns the stamps of `top` and of the folders below it, apart from any that can't be examined.
+fn folder_stamps(top: io.Folder) -> Set<Stamp> {
+  var stamps = Set.of([stamp_of(file_details.metadata_of(top))])
+  file_trees.walk_in(top, entry => {
+    if entry.event is not :found(:folder) { return :skip }
+    found = file_trees.metadata_of(entry) catch _ { return :skip }
+    stamps.add(stamp_of(found else return :skip))
+    :enter
+  })
+
+  stamps
 }
 
 // Returns the position of the last one, or none if `real_path` is the root.
@@ -57,15 +87,21 @@ fn add_folders_above(edit collector: Collector, real_path: Str) -> Size? {
   parent
 }
 
-// `route` holds the positions of the folders that the walk is in, from the top down.
-fn visit(edit collector: Collector, edit route: List<Size>, entry: WalkEntry) -> WalkAction {
+// `route` holds the positions of the folders that the walk is in, from the top down. `stamps` holds
+// each folder's position, and its stamp from before it was listed.
+fn visit(
+  edit collector: Collector,
+  edit route: List<Size>,
+  edit stamps: List<(Size, Stamp)>,
+  entry: WalkEntry,
+) -> WalkAction {
   listed_kind = match entry.event {
     :found(kind) => kind
     :failed(reason) => fail file_trees.error_at(entry, reason)
     :leaving(_) => return :skip
   }
 
-  found = file_trees.metadata_of(entry) else return :skip  // It has just been removed.
+  found = file_trees.metadata_of(entry) else return :skip  // Its folder's stamp has changed.
   if (found.kind is :folder) != (listed_kind is :folder) {
     fail file_trees.error_at(entry, :changed)
   }
@@ -80,7 +116,9 @@ fn visit(edit collector: Collector, edit route: List<Size>, entry: WalkEntry) ->
         fail file_trees.error_at(entry, reason)
       }
 
-      route.push(collector.add_folder(parent, name, found, grants))
+      at = collector.add_folder(parent, name, found, grants)
+      route.push(at)
+      stamps.push((at, stamp_of(found)))
     }
     :file => collector.add_file(parent, name, found)
     // Following a symbolic link takes the same permissions as its target's own route.
