@@ -234,6 +234,24 @@ test "an exposed file that's moved during the survey doesn't leave an all-clear"
   })
 }
 
+fn point_current_at(target: Path) {
+  main_host().run_function(() => {
+    file_details.make_symlink(target, "/new")
+    io.rename("/new", "/current")
+  })
+}
+
+test "an exposed file isn't given the barriers of a folder that the top's link used to name"
+    with scenarios {
+  operation = each(1..=most_operations)
+  with_tree(() => {
+    chmod("/srv/hr/comp", 0o750)
+    point_current_at("/srv/hr/comp/pay")
+    result = survey_during("/current --all", operation, () => point_current_at("/srv/www"))
+    expect not result.stdout.contains("index.html  (2 barriers)")
+  })
+}
+
 // What someone else might do to the tree.
 type Edit = move(Path, Path) | link(Path, Path) | remove(Path) | chmod(Path, Int)
 
