@@ -2,7 +2,7 @@
 import file_details
 import io
 import sim
-import server/scenarios { CommandResult, main_host, run_command, start_command }
+import server/scenarios { CommandResult, main_host, run_command, start_command, write_file }
 
 // /srv/hr is closed, and far above the salaries. The rest is 755 or 644, apart from offer.pdf.
 fn with_tree(scene: fn()) {
@@ -253,7 +253,13 @@ test "an exposed file isn't given the barriers of a folder that the top's link u
 }
 
 // What someone else might do to the tree.
-type Edit = move(Path, Path) | link(Path, Path) | remove(Path) | chmod(Path, Int)
+type Edit =
+  | move(Path, Path)
+  | link(Path, Path)
+  | remove(Path)
+  | chmod(Path, Int)
+  | swap(Path, Path)
+  | point_current_at(Path)
 
 fn Edit.apply(self) {
   match self {
@@ -261,6 +267,8 @@ fn Edit.apply(self) {
     :link(from, at) => link(from, at)
     :remove(path) => main_host().run_function(() => io.remove_tree(path))
     :chmod(path, mode) => chmod(path, mode)
+    :swap(a, b) => expect main_host().run_function(() => io.swap(a, b))
+    :point_current_at(target) => point_current_at(target)
   }
 }
 
@@ -277,21 +285,41 @@ fn each_edit() -> Edit {
   )
 }
 
-test "whenever the tree changes, a survey shows it as it was or as it is, or says that it can't"
-    with scenarios {
-  change = each_edit()
-  operation = each(1..=most_operations)
-  with_tree(() => {
-    before = run_command("/srv --all")
-    during = survey_during("/srv --all", operation, () => change.apply())
-    after = run_command("/srv --all")
-    expect before.exit_code == 1 and after.exit_code is 0 | 1
+// The report is the one from before the change or the one from after it, or says that it can't
+// tell.
+fn expect_no_mixed_report(command: Str, change: Edit) {
+  before = run_command(command)
+  during = survey_during(command, each(1..=most_operations), () => change.apply())
+  after = run_command(command)
+  expect before.exit_code == 1
 
-    // A file that gains a link between two sightings is unknown, which is a way to say so.
-    if change is :link(_, _) and during.stdout.contains(" 1  with unknown protection") {
-      expect during.exit_code is 1 | 3
-    } else {
-      expect during == before or during == after or during.exit_code is 2 | 3
-    }
+  // A file that gains a link between two sightings is unknown, which is a way to say so.
+  if change is :link(_, _) and during.stdout.contains(" 1  with unknown protection") {
+    expect during.exit_code is 1 | 3
+  } else {
+    expect during == before or during == after or during.exit_code is 2 | 3
+  }
+}
+
+test "a tree that changes during the survey gives no mixed report" with scenarios {
+  change = each_edit()
+  with_tree(() => {
+    expect_no_mixed_report("/srv --all", change)
+    expect run_command("/srv").exit_code is 0 | 1
+  })
+}
+
+test "a way to the top that changes during the survey gives no mixed report" with scenarios {
+  change = each(
+    Edit.point_current_at("/srv/www"),
+    Edit.swap("/srv/hr/comp", "/srv/www"),
+    Edit.swap("/srv/hr", "/srv/www"),
+    Edit.move("/srv/hr", "/moved"),
+    Edit.chmod("/srv/hr", 0o755),
+  )
+  with_tree(() => {
+    write_file("/srv/www/comp/jobs.html", "")
+    point_current_at("/srv/hr/comp")
+    expect_no_mixed_report("/current --all", change)
   })
 }
