@@ -34,6 +34,9 @@ pub fn scan(path: Path) -> Scan {
   parent = add_folders_above(edit collector, real_path)
   (_, name) = real_path.cut_last('/')
   found = file_details.metadata_of(folder)
+
+  // Each lookup so far went its own way, so make sure that they were all about this one folder.
+  if not folder_at(system.any_path(real_path)).is_same_file(found) { fail io.error(path, :changed) }
   grants = read_acl(folder.handle, found.group) catch reason { fail io.error(path, reason) }
   top = collector.add_folder(parent, name else "", found, grants)
 
@@ -78,13 +81,16 @@ fn add_folders_above(edit collector: Collector, real_path: Str) -> Size? {
   var parent: Size? = none, so_far = ""
   for name in names[..names.size - 1] {
     so_far.add("{name}/")
-    path = system.any_path(so_far)
-    found = file_details.metadata(path, follow: false) else fail io.error(path, :changed)
-    if found.kind is not :folder { fail io.error(path, :changed) }
-    parent = collector.add_folder(parent, name, found)
+    parent = collector.add_folder(parent, name, folder_at(system.any_path(so_far)))
   }
 
   parent
+}
+
+fn folder_at(path: Path) -> Metadata {
+  found = file_details.metadata(path, follow: false) else fail io.error(path, :changed)
+  if found.kind is not :folder { fail io.error(path, :changed) }
+  found
 }
 
 // `route` holds the positions of the folders that the walk is in, from the top down. `stamps` holds
