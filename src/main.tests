@@ -149,6 +149,20 @@ test "the plan closes the highest folder that the team's group has" with scenari
   })
 }
 
+test "a file that was opened by chmod o+rx is still given its second barrier" with scenarios {
+  expected = """
+    Plan that keeps the access of group comp:
+      chmod o-rw /srv/hr/comp/pay/2026.csv  # 645 to 641
+    That leaves 1 of 1 sensitive file behind two or more barriers.
+
+    """
+  with_tree(() => {
+    give_to_comp("/srv/hr/comp/pay/2026.csv")
+    chmod("/srv/hr/comp/pay/2026.csv", 0o645)
+    expect run_command("/srv/hr/comp --team comp --sensitive 2026.csv").stdout.ends_with(expected)
+  })
+}
+
 test "the plan lists what it can't protect" with scenarios {
   expected = """
     Plan that keeps the access of group comp, user 0:
