@@ -133,9 +133,10 @@ test "a tree that belongs to the team's group is left with no weak route" (
 
   team = drawn_team(members).map(member => Member { ..member, groups: member.groups + [comp] })
   plan = propose(tree, team)
-  for left in plan.leftovers {
-    root_needs_it_open = (tree.files[left.file].permissions.mode & 0o111) == 0o001
-      and team.any(member => (member.user else 0) == 0)
-    expect root_needs_it_open or (left.protection is :unknown(count) and count >= 2)
-  }
+  for left in plan.leftovers { expect left.protection is :unknown(count) and count >= 2 }
+}
+
+test "a file in the team's group gets its own barrier, whatever its mode" {
+  files = [file([0], u16(each(0..=0o777)), 0, comp)]
+  expect proposed([folder(none, 0o750, 0, comp)], files).2.is_empty()
 }
