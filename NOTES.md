@@ -34,8 +34,8 @@
 - The plan closes the highest folders that it safely can, which may also hide files that aren't
   sensitive. It never changes an owner, a group, a folder above the tree or one that's mounted twice.
 - If two barriers are out of reach, the plan still gives an exposed file one. It's never cut by `-n`.
-- A file whose only execute bit is the one for others, as in 647, isn't closed itself if root might
-  be on the team, as it might in any `--team` group. Root could no longer run it.
+- A file whose only execute bit is the one for others keeps it, so 647 becomes 641. Without it, root
+  could no longer run the file, and root might be on the team.
 - Files aren't opened, so their own ACLs aren't read. That can only make the plan more careful.
 - Names come from /etc/group and /etc/passwd. An account in a directory service is given by number.
   A `--member` counts as being in the groups that those files list, and possibly in any others.

@@ -31,10 +31,20 @@ pub fn Permissions.gives_others(self, right: Right) -> Bool {
   (@mode & right.bit) != 0
 }
 
-// The permissions after `chmod o-rwx`, which is the only change that a plan makes.
+// The permissions after `chmod o-rwx`, which is how a plan closes a folder.
 pub fn Permissions.closed(self) -> Permissions {
   claim result.mode == @mode - @mode % 8
   claim result.user == @user and result.group == @group and result.acl == @acl
 
   Permissions { ..self, mode: @mode & 0o7770 }
+}
+
+// A file is closed like a folder, except that it keeps its last execute bit. Others still can't
+// read it, and root can only run a file that has one.
+pub fn Permissions.closed_file(self) -> Permissions {
+  claim result.mode / 8 == @mode / 8 and result.mode % 8 <= @mode % 2
+  claim (result.mode % 2 == 1) == (@mode % 2 == 1 and @mode / 8 % 2 == 0 and @mode / 64 % 2 == 0)
+  claim result.user == @user and result.group == @group and result.acl == @acl
+
+  if (@mode & 0o111) == 0o001 { Permissions { ..self, mode: @mode & 0o7771 } } else { @closed() }
 }

@@ -45,18 +45,22 @@ pub fn script(found: Scan, plan: Plan, team_name: Str) -> Text {
 }
 
 fn commands(tree: Tree, plan: Plan) -> List<Text> {
-  folders =
-    plan.changes.folders.map(at => { command(tree.folder_path(at), tree.folders[at].permissions) })
+  folders = plan.changes.folders.map(at => {
+    command(tree.folder_path(at), tree.folders[at].permissions, plan.after.folders[at].permissions)
+  })
+
   files = plan.changes.files.map(at => {
-    command(tree.name_path(tree.files[at].names[0]), tree.files[at].permissions)
+    file = tree.files[at]
+    command(tree.name_path(file.names[0]), file.permissions, plan.after.files[at].permissions)
   })
 
   folders + files
 }
 
 // The path is absolute, so chmod can't take it for an option.
-fn command(path: Str, now: Permissions) -> Text {
-  "chmod o-rwx {quoted(path)}  # {octal(now)} to {octal(now.closed())}"
+fn command(path: Str, now: Permissions, after: Permissions) -> Text {
+  cleared = if after.gives_others(:execute) { "rw" } else { "rwx" }
+  "chmod o-{cleared} {quoted(path)}  # {octal(now)} to {octal(after)}"
 }
 
 fn outlook(plan: Plan) -> Text {

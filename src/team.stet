@@ -140,11 +140,6 @@ pub fn can_close_folder(tree: Tree, team: [Member], folder: Folder) -> Bool {
     )
 }
 
-// Root can run a file as long as anyone can, and may be in any group.
-fn might_run_as_root(member: Member, target: Permissions) -> Bool {
-  (target.mode & 0o111) == 0o001 and (member.user is none or member.user == 0)
-}
-
 pub fn can_close_file(tree: Tree, team: [Member], file: File) -> Bool {
   claim every person: Person {
     if result and is_on(team, person) and may_reach_file(tree.folders, file, person) {
@@ -154,13 +149,12 @@ pub fn can_close_file(tree: Tree, team: [Member], file: File) -> Bool {
 
   claim every person: Person, right: Right {
     if result and is_on(team, person) and may_reach_file(tree.folders, file, person) {
-      file_allows(file.permissions.closed(), person, right)
+      file_allows(file.permissions.closed_file(), person, right)
         == file_allows(file.permissions, person, right)
     }
   }
 
   not team.any(member => {
-    if might_run_as_root(member, file.permissions) { return true }
     if file.has_unseen_names {
       return might_rely_on_others(tree, none, member, file.permissions)
     }

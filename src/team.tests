@@ -82,11 +82,8 @@ test "an open folder whose mode shuts out a group keeps that group from what's i
   expect can_close_folder(Tree { folders, files: [] }, comp_team(), folders[2])
 }
 
-test "a file isn't closed if root may be on the team, and runs it by the bit for others" {
+test "a file can be closed for a team that may include root, whoever can run it" {
   tree = Tree { folders: [folder(none, 0o755)], files: [] }
-  only_others_run = file([0], 0o647, ann, comp)
-  expect not can_close_file(tree, comp_team(), only_others_run)
-  expect not can_close_file(tree, [Member { user: 0, groups: [] }], only_others_run)
-  expect can_close_file(tree, [Member { user: bob, groups: [comp] }], only_others_run)
-  expect can_close_file(tree, comp_team(), file([0], each(0o747, 0o657, 0o646), ann, comp))
+  team = each(comp_team(), [Member { user: 0, groups: [] }], [Member { user: bob, groups: [comp] }])
+  expect can_close_file(tree, team, file([0], each(0o647, 0o747, 0o657, 0o646), ann, comp))
 }

@@ -9,20 +9,24 @@ import ./tree { File, Folder, Tree }
 // The positions of the folders and the files to close.
 pub data Changes { folders: Set<Size>, files: Set<Size> }
 
-spec fn closed_if(is_closed: Bool, permissions: Permissions) -> Permissions {
-  if is_closed { permissions.closed() } else { permissions }
-}
-
 pub spec fn is_result_of(after: Tree, before: Tree, changes: Changes) -> Bool {
   after.folders.size == before.folders.size
     and after.files.size == before.files.size
     and (every at, folder in before.folders {
       after.folders[at]
-        == Folder { ..folder, permissions: closed_if(changes.folders.has(at), folder.permissions) }
+        == if changes.folders.has(at) {
+          Folder { ..folder, permissions: folder.permissions.closed() }
+        } else {
+          folder
+        }
     })
     and every at, file in before.files {
       after.files[at]
-        == File { ..file, permissions: closed_if(changes.files.has(at), file.permissions) }
+        == if changes.files.has(at) {
+          File { ..file, permissions: file.permissions.closed_file() }
+        } else {
+          file
+        }
     }
 }
 
@@ -48,7 +52,7 @@ pub spec fn keeps_access(after: Tree, before: Tree, person: Person, right: Right
 pub proof fn closing_only_affects_others(permissions: Permissions, person: Person, right: Right) {
   claim allows(permissions.closed(), person, right)
     == (allows(permissions, person, right) and is_named(permissions, person))
-  claim if file_allows(permissions.closed(), person, right) {
+  claim if file_allows(permissions.closed_file(), person, right) {
     file_allows(permissions, person, right)
   }
 }
@@ -94,8 +98,8 @@ pub proof fn unread_acl_is_harmless(real: Permissions, person: Person, right: Ri
 
   spec seen = Permissions { ..real, acl: [] }
   claim if is_named(seen, person)
-      and file_allows(seen.closed(), person, right) == file_allows(seen, person, right) {
-    file_allows(real.closed(), person, right) == file_allows(real, person, right)
+      and file_allows(seen.closed_file(), person, right) == file_allows(seen, person, right) {
+    file_allows(real.closed_file(), person, right) == file_allows(real, person, right)
   }
 }
 
@@ -121,7 +125,7 @@ pub fn tightened(tree: Tree, team: [Member], changes: Changes) -> Tree {
     if not changes.files.has(at) {
       files.push(file)
     } else if can_close_file(tree, team, file) {
-      files.push(File { ..file, permissions: file.permissions.closed() })
+      files.push(File { ..file, permissions: file.permissions.closed_file() })
     } else {
       panic("the plan would close a file that the team may need")
     }

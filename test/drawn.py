@@ -183,12 +183,14 @@ def check_tree(rng, tree):
     changed = []
     for path, permissions in tree.permissions.items():
         if mode(path) != permissions["mode"]:
-            assert path != tree.folders[0] and mode(path) == permissions["mode"] & 0o7770
+            is_last_execute_bit = path not in tree.folders and permissions["mode"] & 0o111 == 0o001
+            kept_bits = 0o7771 if is_last_execute_bit else 0o7770
+            assert path != tree.folders[0] and mode(path) == permissions["mode"] & kept_bits
             changed.append((os.lstat(path).st_ino, permissions["mode"], mode(path)))
             permissions["mode"] = mode(path)
             met["closed folder" if path in tree.folders else "closed file"] += 1
     shown = [(os.lstat(shlex.split(path)[0]).st_ino, int(old, 8), int(new, 8)) for path, old, new
-             in re.findall(r"^  chmod o-rwx (.*)  # (\d+) to (\d+)$", plan, re.M)]
+             in re.findall(r"^  chmod o-rwx? (.*)  # (\d+) to (\d+)$", plan, re.M)]
     assert sorted(changed) == sorted(shown), plan
 
     for person, before, after in zip(PEOPLE, rights_before, tree.everyones_rights()):
