@@ -183,6 +183,15 @@ test "the plan lists what it can't protect" with scenarios {
   })
 }
 
+test "a file that's already in the team's group gets advice about its folder" with scenarios {
+  with_tree(() => {
+    chmod("/srv/hr", 0o755)
+    give_to_comp("/srv/hr/comp/offer.pdf")
+    expect run_command("/srv/hr --team comp --sensitive offer.pdf").stdout
+      .contains("Give those files and their folders to its group")
+  })
+}
+
 test "--script prints just the plan, and says if the survey had gaps" with scenarios {
   expected = """
     #!/bin/bash
