@@ -192,6 +192,22 @@ test "a file that's already in the team's group gets advice about its folder" wi
   })
 }
 
+test "whoever follows the advice gets a plan that protects the file" with scenarios {
+  (above_mode, folder_mode, file_mode) =
+    each((0o750, 0o755, 0o644), (0o755, 0o750, 0o644), (0o755, 0o755, 0o640), (0o755, 0o755, 0o644))
+  with_tree(() => {
+    give_to_comp("/srv/hr/comp/pay/2027.csv")
+    chmod("/srv/hr", above_mode)
+    chmod("/srv/hr/comp", folder_mode)
+    chmod("/srv/hr/comp/pay/2026.csv", file_mode)
+    command = "/srv/hr/comp --team comp --sensitive *.csv"
+    advice = run_command(command).stdout
+    if advice.contains("Give those files") { give_to_comp("/srv/hr/comp/pay/2026.csv") }
+    if advice.contains("and their folders") { give_to_comp("/srv/hr/comp/pay") }
+    expect run_command(command).stdout.contains("That leaves 2 of 2 sensitive files")
+  })
+}
+
 test "--script prints just the plan, and says if the survey had gaps" with scenarios {
   expected = """
     #!/bin/bash
