@@ -172,7 +172,8 @@ test "the plan lists what it can't protect" with scenarios {
     Still at risk after the plan:
             1  /srv/hr/comp/pay/2027.csv  (only barrier: /srv/hr)
       unknown  /srv/hr/comp/offer.pdf  (2 barriers)
-    Closing more might lock the team out. Give those files to its group, and run this again.
+    Closing more might lock the team out.
+    Give those files and their folders to its group, and run this again.
     To find a file's other links, run: find MOUNT_POINT -xdev -samefile FILE
 
     """

@@ -77,9 +77,8 @@ fn leftover_list(plan: Plan, detail: Detail) -> Text {
   })
 
   if plan.leftovers.any(left => left.protection.found() < wanted_barriers) {
-    out.add(
-      "Closing more might lock the team out. Give those files to its group, and run this again.\n"
-    )
+    out.add("Closing more might lock the team out.\n")
+    out.add("Give those files and their folders to its group, and run this again.\n")
   }
 
   if plan.leftovers.any(left => left.protection is :unknown(_)) {
