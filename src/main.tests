@@ -130,6 +130,16 @@ test "a pattern that picks nothing is an error, and not an all-clear" with scena
   })
 }
 
+test "a pattern that picks nothing doesn't hide a folder that couldn't be read" with scenarios {
+  with_tree(() => {
+    chmod("/srv/hr/comp/pay", 0o300)
+    expect run_command("/srv --sensitive *.csv") == CommandResult {
+      exit_code: 2,
+      stderr: "one-mistake: --sensitive '*.csv' matches no file that was found, but /srv/hr/comp/pay wasn't surveyed: access is denied\n",
+    }
+  })
+}
+
 test "the plan closes the highest folder that the team's group has" with scenarios {
   expected = """
     Plan that keeps the access of group comp:
