@@ -32,6 +32,9 @@ pub fn keep_sensitive(take found: Scan, patterns: [Text]) -> Scan {
       and result.tree.folders == (old found).tree.folders
   }
 
+  // A pattern is only said to match no file if the whole tree was seen.
+  claim if fails PatternError.unmatched(_) { (old found).gaps.is_empty() }
+
   // It keeps just the files that some pattern picks, each once and unchanged.
   claim if succeeds {
     result.tree.files
