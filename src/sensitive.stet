@@ -1,16 +1,19 @@
 // Picks the sensitive files by patterns, which are written as in a .gitignore at the tree's top.
 import glob { GitPattern }
 import ./quoting { quoted }
-import ./scan { Scan }
+import ./scan { Gap, Scan }
 import ./tree { File, Tree }
 
-pub type PatternError = malformed(Text) | unmatched(Text)
+pub type PatternError = malformed(Text) | unmatched(Text) | maybe_in_gap(Text, Gap)
 
 pub PatternError is Shown {
   fn text(self) -> Text {
     match self {
       :malformed(pattern) => "--sensitive {quoted(pattern)} isn't a pattern"
       :unmatched(pattern) => "--sensitive {quoted(pattern)} matches no file"
+      :maybe_in_gap(pattern, gap) =>
+        "--sensitive {quoted(pattern)} matches no file that was found, "
+          + "but {quoted(gap.path)} wasn't surveyed: {gap.reason}"
     }
   }
 }
@@ -73,11 +76,17 @@ fn picked_files(found: Scan, patterns: [Text]) -> List<Bool> {
     }
   }
 
+  claim if fails PatternError.unmatched(_) { found.gaps.is_empty() }
+
   var is_sensitive = List.filled(found.tree.files.size, false)
   for text in patterns {
     pattern = GitPattern.parse(text) else fail PatternError.malformed(text)
     matching = matching_files(found, pattern)
-    if matching.is_empty() { fail PatternError.unmatched(text) }
+    if matching.is_empty() {
+      if found.gaps.first() is some(gap) { fail PatternError.maybe_in_gap(text, gap) }
+      fail PatternError.unmatched(text)
+    }
+
     spec before = is_sensitive
     for marked, at in matching {
       invariant every each, flag in is_sensitive {
