@@ -79,6 +79,16 @@ pub fn Collector.add_folder(
   found: Metadata,
   acl: [Grant] = [],
 ) -> Size {
+  claim result == (old @folders).size and (old @folders).is_prefix_of(@folders)
+  claim @folder_ids == (old @folder_ids) + [Identity { device: found.device, inode: found.inode }]
+  claim @folders.size == result + 1
+    and @folders[result].name == name
+    and @folders[result].parent == parent
+    and @folders[result].permissions.mode == found.mode
+    and @folders[result].permissions.user == found.user
+    and @folders[result].permissions.group == found.group
+    and @folders[result].permissions.acl == acl
+
   @folders.push(Folder { name, parent, permissions: Permissions { ..permissions_of(found), acl } })
   @folder_ids.push(identity_of(found))
   @folders.size - 1

@@ -37,6 +37,10 @@ pub spec fn are_leftovers_of(leftovers: [Leftover], tree: Tree) -> Bool {
 
 pub fn propose(tree: Tree, team: [Member]) -> Plan {
   claim is_result_of(result.after, tree, result.changes)
+  claim every at, folder in tree.folders {
+    folder.is_in_scope or not result.changes.folders.has(at)
+  }
+
   claim every person: Person, right: Right {
     if is_on(team, person) { keeps_access(result.after, tree, person, right) }
   }

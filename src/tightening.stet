@@ -106,6 +106,7 @@ pub proof fn unread_acl_is_harmless(real: Permissions, person: Person, right: Ri
 // Each change is checked here, so that the search for them needs no proof.
 pub fn tightened(tree: Tree, team: [Member], changes: Changes) -> Tree {
   claim is_result_of(result, tree, changes)
+  claim every at, folder in tree.folders { folder.is_in_scope or not changes.folders.has(at) }
   claim every person: Person, right: Right {
     if is_on(team, person) { keeps_access(result, tree, person, right) }
   }
