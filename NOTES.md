@@ -6,6 +6,21 @@
 - **Which files are sensitive?** Every regular file in the tree, unless `--sensitive` picks some.
 - **What if no tighter mode is safe?** If the team itself depends on the bits for "others", a second
   barrier and the team's access conflict. The team's access wins, and the file is listed.
+- **Should the script check the tree before each change?** It doesn't. If a folder is replaced by a
+  symbolic link after the survey, `chmod` closes the link's target, even outside the tree. A longer
+  script could skip whatever is no longer as it was surveyed.
+- **Who runs the script?** It's meant for root, or for an owner who's in each item's group. For any
+  other owner, Linux also clears the setgid bit, so 2775 becomes 770 with no warning, and new files
+  stop going to the team's group. The script could refuse those changes.
+- **Should a bind mount make a file unknown?** It doesn't. A file that's mounted at a second place in
+  the tree passes for a hard link, and can hide one that wasn't found, against rule 2. Telling them
+  apart would mean reading the system's list of mounts.
+- **Should the targets of symbolic links be surveyed?** They aren't, and aren't mentioned. A tree that
+  has only links to exposed files elsewhere has 0 sensitive files, and exits with 0.
+- **May the survey open a file to read its ACL?** It doesn't, so a file that the team reads by its
+  own ACL can be listed as at risk though it could be closed.
+- **Should a busy tree exit with 3?** It does if any folder changes during the survey, even if only
+  by a temporary file. Ignoring that would let a moved salary file go unnoticed.
 
 ## Rules that must always hold
 1. A file is never shown as safer than its weakest route, and a folder that anyone can enter is
@@ -25,7 +40,8 @@
 - A file is also unknown if it changed between the sightings of two of its names, or has more names
   than links.
 - A folder in which anything is added, removed or renamed while the survey runs is listed as not
-  surveyed, since a file may have been missed. The survey tells by the folder's change time.
+  surveyed, since a file may have been missed. The survey tells by the folder's change time, so it's
+  only as exact as the disk's. If the top's path leads somewhere else as it starts, that's an error.
 - An unknown file's found routes are still shown, ranked and planned for. The plan also closes the
   file itself if that's safe, as no other barrier is sure to be on its unseen routes.
 - A file that's already exposed isn't counted in any folder's ranking.
@@ -36,7 +52,6 @@
 - If two barriers are out of reach, the plan still gives an exposed file one. It's never cut by `-n`.
 - A file whose only execute bit is the one for others keeps it, so 647 becomes 641. Without it, root
   could no longer run the file, and root might be on the team.
-- Files aren't opened, so their own ACLs aren't read. That can only make the plan more careful.
 - Names come from /etc/group and /etc/passwd. An account in a directory service is given by number.
   A `--member` counts as being in the groups that those files list, and possibly in any others.
 - Paths are absolute, and quoted for bash. The script goes on after a `chmod` that fails, as one does

@@ -36,7 +36,8 @@ With a umask of 022, in the group 1000, that prints:
       chmod o-rwx /tmp/demo/hr/comp  # 755 to 750
     That leaves 2 of 2 sensitive files behind two or more barriers.
 
-To carry out the plan, save it, read it and run it while the tree is still as it was surveyed:
+To carry out the plan, save it, read it and run it while the tree is still as it was surveyed. Run it
+as root or as an owner who's in each item's group, or Linux will clear the setgid bits too.
 
     tmp/one-mistake /tmp/demo/hr/comp --team "$(id -g)" --script > /tmp/demo/plan.sh
     bash /tmp/demo/plan.sh
@@ -58,7 +59,7 @@ tree, that place passes for one of its hard links.
 
 ## How sure it is
 
-**Proved,** from what the walk reported up to the numbers and changes that are handed to the printer:
+**Proved,** for each step from what the walk reported to the numbers and changes for the printer:
 - Two names are joined just when they have the same device and inode, and none is lost or made up.
   A file has a known count just when it was the same at each sighting and all its links were met.
 - `--sensitive` keeps just the files that a pattern matched, with all their names, and hides nothing
@@ -67,7 +68,8 @@ tree, that place passes for one of its hard links.
   the names that were found.
 - The number beside a folder is exactly how many files its opening would expose. The ranking is in
   order, and has each folder that would expose any once, and no other.
-- The plan only clears the bits for others, which gives nobody a right.
+- The plan only clears the bits for others, which gives nobody a right. It changes no folder that's
+  above the tree or was met twice.
 - The files still at risk are just those that lack two barriers after the plan or have unseen names,
   each once and with its count. So the number that are left safe is exact.
 - A survey that finishes exits with 3 just when the walk reported a gap, and otherwise with 0 just
@@ -90,9 +92,10 @@ Neither changes to another user. They give the files the test's own ids where th
 and ask access(2) with no capabilities. So someone in several groups is tried as one group with
 several ACL entries.
 
-**Only tested:** reading the tree and its ACLs, noticing what can't be read (also on a failing disk),
-patterns, account names, and the printed report and script. Folders that are mounted twice are tried
-only with made-up metadata. The search for the plan is tested too: that it does as well as every
-change that passes the check would, that it protects a tree that's in the team's group, and that no
-shorter list does as well if there are no hard links. With hard links, the list is short but may not
-be the shortest.
+**Only tested:** reading the tree and its ACLs, noticing what can't be read (also on a failing disk)
+or changes during the survey, patterns, account names, that each step is given the right tree, team
+and patterns, and the printed report and script. Folders that are mounted twice are tried only with
+made-up metadata. The search for the plan is tested too: that it does as well as every change that
+passes the check would, that it protects a tree that's in the team's group, and that no shorter list
+does as well if there are no hard links. With hard links, the list is short but may not be the
+shortest.

@@ -12,7 +12,7 @@ import ./team { Member }
 
 // Counts the mode changes between each file in FOLDER and being readable by everyone. It changes
 // nothing. Exits with 0 if every sensitive file has two barriers, 1 if not, 2 for an error, and 3
-// if part of the tree couldn't be surveyed.
+// if part of the tree couldn't be surveyed or changed meanwhile.
 data Options {
   folder: cli.File,
   team: List<Text>,       // plan for everyone in this group to keep their access
