@@ -9,6 +9,7 @@ import tempfile
 PROGRAM = os.environ["PROGRAM"]
 OWN_GROUP = str(os.getegid())
 ACL_GROUP = 54321
+OTHER_GROUP = 54322
 
 
 def run(*arguments):
@@ -39,6 +40,26 @@ def apply_plan(top, team):
     return {path: mode for path, (mode, _) in states(top).items() if mode != before[path][0]}
 
 
+def saved_script(top):
+    return run(top, "--team", OWN_GROUP, "--script").stdout
+
+
+def run_script(script, **how):
+    """Returns the exit code and the lines of standard error."""
+    result = subprocess.run(["bash"], input=script, capture_output=True, **how)
+    assert result.stdout == b"", result
+    return result.returncode, result.stderr.decode().splitlines()
+
+
+def mode(path):
+    return os.lstat(path).st_mode & 0o7777
+
+
+def skip(reason):
+    with open(os.environ["SKIP_FILE"], "w") as note:
+        note.write(reason)
+
+
 def hostile_names(top):
     names = [b"-rf", b"a b", b"it's", b"$(touch ran)", b"x\ntouch ran\n", b"\xff'; touch ran; '",
              b"\x1b[2J\\", "Zoë\u202e".encode(), b"*", b"# x"]
@@ -57,10 +78,48 @@ def failed_change(top):
     make_file(top + b"/a/pay.csv")
     make_file(top + b"/b/pay.csv")
     os.chmod(top, 0o750)
-    script = run(top, "--team", OWN_GROUP, "--script").stdout
+    script = saved_script(top)
     os.rename(top + b"/a", top + b"/moved")
     assert subprocess.run(["bash"], input=script, capture_output=True).returncode == 1
     assert states(top)[top + b"/b"][0] == 0o750
+
+
+def replaced_folder(base):
+    os.chmod(base, 0o755)
+    for target in ["www", "old", None]:
+        hr = f"{base.decode()}/{target}/hr"
+        places = {"www": f"{hr}/../www", "old": f"{hr}/old"}
+        make_file(f"{hr}/comp/2027.csv")
+        os.mkdir(places["www"])
+        os.chmod(hr, 0o750)
+        script = saved_script(f"{hr}/comp")
+        os.rename(f"{hr}/comp", places["old"])
+        if target:
+            os.symlink(places[target], f"{hr}/comp")
+        else:
+            os.mkdir(f"{hr}/comp")
+
+        reason = "its path has a symbolic link in it" if target else "it has been replaced"
+        assert run_script(script) == (1, [f"'{hr}/comp': skipped, as {reason}"])
+        assert [mode(path) for path in [*places.values(), f"{hr}/comp/."]] == [0o755] * 3
+
+
+def changed_group(top):
+    if os.geteuid() != 0:
+        return skip("only root can give a folder to another group")
+    a, b = top.decode() + "/a", top.decode() + "/b"
+    make_file(f"{a}/1.csv")
+    make_file(f"{b}/2.csv")
+    os.chmod(top, 0o750)
+    script = saved_script(top)
+    os.chown(a, -1, OTHER_GROUP)
+    make_file(f"{b}/3.csv")
+    assert run_script(script) == (1, [f"'{a}': skipped, as its group has changed"])
+    assert (mode(a), mode(b)) == (0o755, 0o750)
+
+    os.chown(a, -1, os.getegid())
+    assert run_script(script) == (0, [])
+    assert (mode(a), mode(b)) == (0o750, 0o750)
 
 
 def let_acl_group_in(path, others):
@@ -78,9 +137,7 @@ def team_by_acl(top):
     except OSError as error:
         if error.errno != errno.EOPNOTSUPP:
             raise
-        with open(os.environ["SKIP_FILE"], "w") as note:
-            note.write("this disk has no ACLs, so the last case wasn't tried")
-        return
+        return skip("this disk has no ACLs, so the last case wasn't tried")
     let_acl_group_in(top + b"/named", others=5)
 
     # The team enters `unnamed` as others, so that has to stay open.
@@ -88,7 +145,7 @@ def team_by_acl(top):
 
 
 os.umask(0o022)
-for case in [hostile_names, failed_change, team_by_acl]:
+for case in [hostile_names, failed_change, replaced_folder, changed_group, team_by_acl]:
     # Unlike the working folder, /tmp has no closed folder above it to add to the counts.
     with tempfile.TemporaryDirectory(dir=b"/tmp") as folder:
         case(folder)
