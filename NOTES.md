@@ -6,9 +6,6 @@
 - **Which files are sensitive?** Every regular file in the tree, unless `--sensitive` picks some.
 - **What if no tighter mode is safe?** If the team itself depends on the bits for "others", a second
   barrier and the team's access conflict. The team's access wins, and the file is listed.
-- **Should the script check the tree before each change?** It doesn't. If a folder is replaced by a
-  symbolic link after the survey, `chmod` closes the link's target, even outside the tree. A longer
-  script could skip whatever is no longer as it was surveyed.
 - **Who runs the script?** It's meant for root, or for an owner who's in each item's group. For any
   other owner, Linux also clears the setgid bit, so 2775 becomes 770 with no warning, and new files
   stop going to the team's group. The script could refuse those changes.
@@ -31,6 +28,7 @@
 5. After the plan, every sensitive file has two barriers, or else I'm told that it hasn't.
 6. The survey changes nothing, and never reads what's in a salary file.
 7. A survey that couldn't see everything never passes for a clean one.
+8. The script changes only what was surveyed, and only as its plan shows, or else tells me.
 
 ## Other rules
 - Only regular files are surveyed. A symbolic link isn't a route, and isn't followed unless it's on
@@ -54,5 +52,8 @@
   could no longer run the file, and root might be on the team.
 - Names come from /etc/group and /etc/passwd. An account in a directory service is given by number.
   A `--member` counts as being in the groups that those files list, and possibly in any others.
-- Paths are absolute, and quoted for bash. The script goes on after a `chmod` that fails, as one does
-  on a path of 4,096 bytes or more, and then exits with 1.
+- Paths are absolute, and quoted for bash. The script's own messages escape all but ASCII.
+- The script knows an item by its device, its inode and its having been born before the survey. So if
+  a disk's device number changes, as it may at a restart, its items are skipped until a new survey.
+- The script reaches a file with several names by the first that was found. It skips a path of 4,096
+  bytes or more, and goes on after a `chmod` that fails. Both make it exit with 1.

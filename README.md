@@ -36,11 +36,25 @@ With a umask of 022, in the group 1000, that prints:
       chmod o-rwx /tmp/demo/hr/comp  # 755 to 750
     That leaves 2 of 2 sensitive files behind two or more barriers.
 
-To carry out the plan, save it, read it and run it while the tree is still as it was surveyed. Run it
-as root or as an owner who's in each item's group, or Linux will clear the setgid bits too.
+To carry out the plan, save it, read it and run it. Run it as root or as an owner who's in each
+item's group, or Linux will clear the setgid bits too.
 
     tmp/one-mistake /tmp/demo/hr/comp --team "$(id -g)" --script > /tmp/demo/plan.sh
     bash /tmp/demo/plan.sh
+
+The script makes a change only if the path still leads, through no symbolic link, to the very item
+that was surveyed, with the same owner, group and mode. Otherwise it prints the path and the reason
+on standard error, and goes on. It passes silently over an item that already has its planned mode,
+so it's safe to run twice. It exits with 0 if every item ends with its planned mode and none was
+skipped, and else with 1. It needs bash 4.4 and GNU coreutils.
+
+Its check can't see:
+- a changed ACL, or a swap in the last instant before the `chmod`. That only ever clears bits for
+  others, so it can't open anything.
+- changes to other items, such as a new file or hard link, or a new group or mode on a folder further
+  up. Survey again afterwards.
+- a new item that was given a removed one's inode number, if the disk or `stat` reports no birth
+  times, or the clock hasn't moved on since the old one last changed.
 
 | Option | Meaning |
 |-|-|
@@ -87,8 +101,10 @@ can read a file's contents.
 - test/model.stet compares the model with Linux on 3,000 drawn trees, with ACLs and for root too.
 - test/drawn.py draws 150 real trees and checks the counts, routes, tally, ranking and exit code. It
   runs each plan's script, compares the rights of 32 people before and after, and surveys again.
+- test/stale.py moves, links, remakes and relabels things in 250 trees after their survey, and checks
+  just what the script then changes, names and exits with.
 
-Neither changes to another user. They give the files the test's own ids where the person's would be,
+None changes to another user. The first two give the files the test's own ids where the person's would be,
 and ask access(2) with no capabilities. So someone in several groups is tried as one group with
 several ACL entries.
 

@@ -2,7 +2,7 @@
 import system
 import unix { Metadata }
 import ./permissions { Grant, Permissions }
-import ./tree { File, Folder, Name, Tree }
+import ./tree { File, Folder, Name, Stamp, Tree, stamp_of }
 
 data Identity { device: Int, inode: Int }
 
@@ -19,7 +19,7 @@ data Sighting {
 }
 
 // Two names are joined just when they have the same inode. No name is lost or made up, and a file
-// has the permissions that were seen at one of its names.
+// has the permissions and the stamp that were seen at one of its names.
 spec fn are_joined(files: [File], sightings: [Sighting]) -> Bool {
   (every a in sightings, b in sightings { (a.file == b.file) == (a.identity == b.identity) })
     and (every seen in sightings {
@@ -31,7 +31,12 @@ spec fn are_joined(files: [File], sightings: [Sighting]) -> Bool {
       }
     })
     and every at, file in files {
-      any seen in sightings { seen.file == at and seen.permissions == file.permissions }
+      any seen in sightings {
+        seen.file == at
+          and seen.permissions == file.permissions
+          and seen.identity == Identity { device: file.stamp.device, inode: file.stamp.inode }
+          and seen.version.changed == file.stamp.changed
+      }
     }
 }
 
@@ -88,8 +93,11 @@ pub fn Collector.add_folder(
     and @folders[result].permissions.user == found.user
     and @folders[result].permissions.group == found.group
     and @folders[result].permissions.acl == acl
+    and @folders[result].stamp
+      == Stamp { device: found.device, inode: found.inode, changed: found.changed }
 
-  @folders.push(Folder { name, parent, permissions: Permissions { ..permissions_of(found), acl } })
+  permissions = Permissions { ..permissions_of(found), acl }
+  @folders.push(Folder { name, parent, permissions, stamp: stamp_of(found) })
   @folder_ids.push(identity_of(found))
   @folders.size - 1
 }
@@ -113,7 +121,7 @@ pub fn Collector.add_file(edit self, folder: Size, text: Str, found: Metadata) {
   @sightings =
     proof_only(@sightings + [Sighting { name, identity, version, permissions, file: at }])
   if at == @files.size {
-    @files.push(File { names: [name], permissions })
+    @files.push(File { names: [name], permissions, stamp: stamp_of(found) })
     @file_versions.push(version)
     return
   }

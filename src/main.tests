@@ -219,24 +219,29 @@ test "whoever follows the advice gets a plan that protects the file" with scenar
   })
 }
 
+const checked_chmod: Str = embed "checked_chmod.bash"
+
 test "--script prints just the plan, and says if the survey had gaps" with scenarios {
-  expected = """
+  heading = """
     #!/bin/bash
     # Plan for /srv that keeps the access of group comp.
     # That leaves 3 of 3 sensitive files behind two or more barriers.
     # Part of the tree wasn't surveyed.
-    status=0
-    trap 'status=1' ERR
-    chmod o-rwx /srv/hr/comp  # 755 to 750
-    exit $status
 
     """
   with_tree(() => {
     give_to_comp("/srv/hr")
     give_to_comp("/srv/hr/comp")
     chmod("/srv/www", 0o311)
+    comp = main_host().run_function(() => file_details.metadata("/srv/hr/comp", follow: false))
+      else panic("the folder is there")
+    changes = """
+      checked_chmod o-rwx /srv/hr/comp  755 to 750  0:50 {comp.device}:{comp.inode} {comp.changed}
+      exit $status
+
+      """
     expect run_command("/srv --team comp --script")
-      == CommandResult { exit_code: 3, stdout: expected }
+      == CommandResult { exit_code: 3, stdout: "{heading}{checked_chmod}\n{changes}" }
     expect run_command("/srv --script").stderr.contains("--script needs --team or --member")
   })
 }
@@ -251,6 +256,19 @@ test "mistakes on the command line" with scenarios {
     }
 
     expect run_command("").exit_code == 2 and run_command("/srv -n -1").exit_code == 2
+  })
+}
+
+test "a command that's refused prints no script" with scenarios {
+  (arguments, complaint) = each(
+    ("comp", "--team"),
+    ("archive --team 1000", "archive"),
+    ("comp/2027.csv --team 1000", "2027.csv"),
+    ("comp --team 1000 --sensitive *.csv --sensitive *.xlsx", "xlsx"),
+  )
+  scenarios.run(main, autostart: false, files: [("comp/2027.csv", "id,pay\n")], () => {
+    result = run_command("{arguments} --script")
+    expect result.exit_code == 2 and result.stdout == "" and result.stderr.contains(complaint)
   })
 }
 

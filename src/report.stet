@@ -5,7 +5,7 @@ import ./protection { Protection, folder_barriers, wanted_barriers }
 import ./quoting { quoted }
 import ./risks
 import ./scan { Scan }
-import ./tree { File, Name, Tree }
+import ./tree { File, Folder, Name, Stamp, Tree }
 
 // How much of each list to show. Only `:all` lists the files that have enough barriers.
 pub type Detail = first(Size) | all
@@ -23,14 +23,16 @@ pub const no_team_hint = "\nFor a plan of tighter modes, name the team with --te
 // The list of changes is never cut short, since a part of it would pass for the whole.
 pub fn proposal(tree: Tree, plan: Plan, team_name: Str, detail: Detail) -> Text {
   var out = "\nPlan that keeps the access of {team_name}:\n"
-  changes = commands(tree, plan)
+  changes = commands(tree, plan, plain_command)
   for command in changes { out.add("  {command}\n") }
   if changes.is_empty() { out.add("  no changes\n") }
   out + "{outlook(plan)}\n" + leftover_list(plan, detail)
 }
 
-// A bash script that carries out the plan. Each change is safe alone, so it goes on after a
-// failure.
+const checked_chmod: Str = embed "checked_chmod.bash"
+
+// A bash script that carries out the plan. Each change is safe alone, so it goes on after one
+// that's skipped or fails.
 pub fn script(found: Scan, plan: Plan, team_name: Str) -> Text {
   var lines: List<Text> = [
     "#!/bin/bash",
@@ -38,29 +40,44 @@ pub fn script(found: Scan, plan: Plan, team_name: Str) -> Text {
     "# {outlook(plan)}",
   ]
   if not found.gaps.is_empty() { lines.push("# Part of the tree wasn't surveyed.") }
-  lines.extend(["status=0", "trap 'status=1' ERR"])
-  lines.append(commands(found.tree, plan))
+  lines.push(checked_chmod)
+  lines.append(commands(found.tree, plan, checked_command))
   lines.push("exit $status\n")
   lines.join("\n")
 }
 
-fn commands(tree: Tree, plan: Plan) -> List<Text> {
+// One change of a plan. The path is absolute, so no command can take it for an option.
+data Change { path: Text, stamp: Stamp, now: Permissions, after: Permissions }
+
+fn commands(tree: Tree, plan: Plan, command: fn(Change) -> Text) -> List<Text> {
   folders = plan.changes.folders.map(at => {
-    command(tree.folder_path(at), tree.folders[at].permissions, plan.after.folders[at].permissions)
+    Folder { stamp, permissions, .. } = tree.folders[at]
+    after = plan.after.folders[at].permissions
+    command(Change { path: tree.folder_path(at), stamp, now: permissions, after })
   })
 
   files = plan.changes.files.map(at => {
-    file = tree.files[at]
-    command(tree.name_path(file.names[0]), file.permissions, plan.after.files[at].permissions)
+    File { names, stamp, permissions, .. } = tree.files[at]
+    after = plan.after.files[at].permissions
+    command(Change { path: tree.name_path(names[0]), stamp, now: permissions, after })
   })
 
   folders + files
 }
 
-// The path is absolute, so chmod can't take it for an option.
-fn command(path: Str, now: Permissions, after: Permissions) -> Text {
-  cleared = if after.gives_others(:execute) { "rw" } else { "rwx" }
-  "chmod o-{cleared} {quoted(path)}  # {octal(now)} to {octal(after)}"
+fn Change.arguments(self) -> Text {
+  "o-{if @after.gives_others(:execute) { "rw" } else { "rwx" }} {quoted(@path)}"
+}
+
+fn Change.modes(self) -> Text { "{octal(@now)} to {octal(@after)}" }
+
+fn plain_command(change: Change) -> Text { "chmod {change.arguments()}  # {change.modes()}" }
+
+// The device and the inode are unsigned, as stat(1) prints them.
+fn checked_command(change: Change) -> Text {
+  Change { stamp, now, .. } = change
+  "checked_chmod {change.arguments()}  {change.modes()}  {now.user}:{now.group} "
+    + "{u64.wrap(stamp.device)}:{u64.wrap(stamp.inode)} {stamp.changed}"
 }
 
 fn outlook(plan: Plan) -> Text {

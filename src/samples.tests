@@ -1,10 +1,13 @@
 // Small trees for the tests, both written by hand and generated.
+import system
 import ./permissions { Grant, Holder, Mode, Permissions }
 import ./team { Member }
-import ./tree { File, Folder, Name, Tree }
+import ./tree { File, Folder, Name, Stamp, Tree }
+
+const stamp = Stamp { device: 1, inode: 1, changed: system.FileTime.from_seconds(0) }
 
 pub fn folder(parent: Size?, mode: Mode, user: u32 = 0, group: u32 = 0) -> Folder {
-  Folder { name: "folder", parent, permissions: Permissions { mode, user, group } }
+  Folder { name: "folder", parent, permissions: Permissions { mode, user, group }, stamp }
 }
 
 // A file with one name in each of these folders.
@@ -12,6 +15,7 @@ pub fn file(folders: [Size], mode: Mode, user: u32 = 0, group: u32 = 0) -> File 
   File {
     names: folders.map(at => Name { folder: at, text: "file" }),
     permissions: Permissions { mode, user, group },
+    stamp,
   }
 }
 

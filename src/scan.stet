@@ -7,20 +7,13 @@ import unix { FileInfo, Metadata }
 import ./acl
 import ./collector { Collector }
 import ./permissions { Grant }
-import ./tree { Tree }
+import ./tree { Stamp, Tree, stamp_of }
 
 // A part of the tree that couldn't be examined.
 pub data Gap { path: Text, reason: system.FsError }
 
 // `top` is the position of the folder that was asked for. Those before it are the ones above it.
 pub data Scan { tree: Tree, top: Size, gaps: List<Gap> }
-
-// Adding, removing or renaming anything in a folder gives it a new stamp, as does a chmod.
-data Stamp { device: Int, inode: Int, changed: system.FileTime }
-
-fn stamp_of(found: Metadata) -> Stamp {
-  Stamp { device: found.device, inode: found.inode, changed: found.changed }
-}
 
 pub fn scan(path: Path) -> Scan {
   // A symbolic link on the way isn't a route of its own, so go by where the folder really is.
@@ -41,9 +34,8 @@ pub fn scan(path: Path) -> Scan {
   top = collector.add_folder(parent, name else "", found, grants)
 
   var gaps = List<Gap>(), route: List<Size> = [top]
-  var stamps: List<(Size, Stamp)> = [(top, stamp_of(found))]
   file_trees.walk_in(folder, entry => {
-    visit(edit collector, edit route, edit stamps, entry) catch e {
+    visit(edit collector, edit route, entry) catch e {
       below = system.decode_file_name(entry.relative_path)
       gaps.push(Gap { path: "{real_path.trim_suffix("/")}/{below}", reason: e.reason })
       :skip
@@ -53,8 +45,8 @@ pub fn scan(path: Path) -> Scan {
   // A file that was moved may have slipped past the walk, but its folder's stamp shows the move.
   tree = collector.finish(top)
   latest = folder_stamps(folder)
-  for (at, stamp) in stamps {
-    if not latest.has(stamp) {
+  for at in top..tree.folders.size {
+    if not latest.has(tree.folders[at].stamp) {
       gaps.push(Gap { path: tree.folder_path(at), reason: :changed })
     }
   }
@@ -93,14 +85,8 @@ fn folder_at(path: Path) -> Metadata {
   found
 }
 
-// `route` holds the positions of the folders that the walk is in, from the top down. `stamps` holds
-// each folder's position, and its stamp from before it was listed.
-fn visit(
-  edit collector: Collector,
-  edit route: List<Size>,
-  edit stamps: List<(Size, Stamp)>,
-  entry: WalkEntry,
-) -> WalkAction {
+// `route` holds the positions of the folders that the walk is in, from the top down.
+fn visit(edit collector: Collector, edit route: List<Size>, entry: WalkEntry) -> WalkAction {
   listed_kind = match entry.event {
     :found(kind) => kind
     :failed(reason) => fail file_trees.error_at(entry, reason)
@@ -122,9 +108,7 @@ fn visit(
         fail file_trees.error_at(entry, reason)
       }
 
-      at = collector.add_folder(parent, name, found, grants)
-      route.push(at)
-      stamps.push((at, stamp_of(found)))
+      route.push(collector.add_folder(parent, name, found, grants))
     }
     :file => collector.add_file(parent, name, found)
     // Following a symbolic link takes the same permissions as its target's own route.

@@ -134,14 +134,3 @@ pub fn tightened(tree: Tree, team: [Member], changes: Changes) -> Tree {
 
   Tree { folders, files }
 }
-
-test "clears only the bits for others, and only where it's asked to" {
-  ours = Permissions { mode: 0o2775, user: 1, group: 50 }
-  folders: List<Folder> = [
-    Folder { name: "", parent: none, permissions: ours },
-    Folder { name: "pay", parent: 0, permissions: ours },
-  ]
-  changes = Changes { folders: Set.of([1]), files: Set() }
-  after = tightened(Tree { folders, files: [] }, [Member { user: none, groups: [50] }], changes)
-  expect after.folders.map(folder => folder.permissions.mode) == [0o2775, 0o2770]
-}

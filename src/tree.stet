@@ -1,19 +1,39 @@
 // What a survey found: each folder from the root of the file system down, and each file with all
 // of its names.
+import system
+import unix { Metadata }
 import ./permissions { Permissions }
+
+// Which item was seen, and when it had last changed. A chmod gives an item a new stamp, and so does
+// adding, removing or renaming anything in a folder.
+pub data Stamp { device: Int, inode: Int, changed: system.FileTime }
+
+pub fn stamp_of(found: Metadata) -> Stamp {
+  Stamp { device: found.device, inode: found.inode, changed: found.changed }
+}
 
 // `parent` is a position in the tree's folders. Only the root of the file system has none.
 //
 // A plan may only change a folder that's in scope, or rely on it to keep anyone out. That leaves
 // out the folders above the tree, and any that's mounted twice, where a change would show in both
 // places.
-pub data Folder { name: Text, parent: Size?, permissions: Permissions, is_in_scope: Bool = true }
+pub data Folder {
+  name: Text,
+  parent: Size?,
+  permissions: Permissions,
+  stamp: Stamp,
+  is_in_scope: Bool = true,
+}
 
 // One hard link. The folders down to it are one route to the file.
 pub data Name { folder: Size, text: Text }
 
-pub data File { names: List<Name>, permissions: Permissions, has_unseen_names: Bool = false }
-  where names.size > 0
+pub data File {
+  names: List<Name>,
+  permissions: Permissions,
+  stamp: Stamp,
+  has_unseen_names: Bool = false,
+} where names.size > 0
 
 // A folder always comes after its parent, so one pass in order can work down every route.
 pub data Tree { folders: List<Folder>, files: List<File> }

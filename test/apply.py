@@ -2,6 +2,7 @@
 """Surveys real trees, runs the script that the program proposes, and checks the modes after."""
 import errno
 import os
+import shutil
 import struct
 import subprocess
 import tempfile
@@ -44,9 +45,16 @@ def saved_script(top):
     return run(top, "--team", OWN_GROUP, "--script").stdout
 
 
-def run_script(script, **how):
-    """Returns the exit code and the lines of standard error."""
-    result = subprocess.run(["bash"], input=script, capture_output=True, **how)
+def run_script(script, **fakes):
+    """Returns the exit code and the lines of standard error. Each fake is a line of sh that stands
+    in for the command of its name."""
+    with tempfile.TemporaryDirectory(dir=".") as folder:
+        for name, line in fakes.items():
+            with open(f"{folder}/{name}", "w") as file:
+                file.write(f"#!/bin/sh\n{line}\n")
+            os.chmod(f"{folder}/{name}", 0o755)
+        settings = {**os.environ, "PATH": f"{os.path.abspath(folder)}:{os.environ['PATH']}"}
+        result = subprocess.run(["bash"], input=script, capture_output=True, env=settings)
     assert result.stdout == b"", result
     return result.returncode, result.stderr.decode().splitlines()
 
@@ -70,8 +78,21 @@ def hostile_names(top):
 
     assert b"\x1b" not in run(top, "--all").stdout
     assert apply_plan(top, OWN_GROUP) == {top + b"/" + name: 0o2750 for name in names}
-    assert not os.path.exists("ran")
     assert run(top).returncode == 0
+
+    # A complaint is one line, whatever the name, and bash reads its path back as the same bytes.
+    for name in names:
+        os.chmod(top + b"/" + name, 0o2755)
+    script = saved_script(top)
+    for name in names:
+        shutil.rmtree(top + b"/" + name)
+    code, lines = run_script(script)
+    assert code == 1 and all(line.isprintable() for line in lines), lines
+    reason = ": skipped, as it can't be examined: No such file or directory"
+    words = " ".join(line.removesuffix(reason) for line in lines)
+    paths = subprocess.check_output(["bash", "-c", f"printf '%s\\0' {words}"]).split(b"\0")[:-1]
+    assert sorted(paths) == sorted(top + b"/" + name for name in names), lines
+    assert not os.path.exists("ran")
 
 
 def failed_change(top):
@@ -122,6 +143,29 @@ def changed_group(top):
     assert (mode(a), mode(b)) == (0o750, 0o750)
 
 
+def chmod_that_misses(top):
+    make_file(top + b"/a/pay.csv")
+    os.chmod(top, 0o750)
+    script, a = saved_script(top), top.decode() + "/a"
+    for line, complaint in [
+        ("true", "chmod left it with mode 755, and not 750"),
+        ("echo 'chmod: a: Read-only disk' >&2; false", "chmod failed: Read-only disk"),
+        ('mv "$2" "$2.old"; mkdir -m 750 "$2"', "it was moved or replaced during its chmod"),
+    ]:
+        assert run_script(script, chmod=line) == (1, [f"'{a}': {complaint}"])
+
+
+def odd_birth_time(top):
+    """Some disks keep none, and on others it can be later than the change time."""
+    make_file(top + b"/a/pay.csv")
+    os.chmod(top, 0o750)
+    for born in ["0.000000000", "9000000000.000000000"]:
+        os.chmod(top + b"/a", 0o755)
+        line = f'{shutil.which("stat")} -c "$(echo "$2" | sed s/%.9W/{born}/)" "$3"'
+        assert run_script(saved_script(top), stat=line) == (0, [])
+        assert mode(top + b"/a") == 0o750
+
+
 def let_acl_group_in(path, others):
     no_id = 0xFFFFFFFF
     entries = [(1, 7, no_id), (4, 5, no_id), (8, 5, ACL_GROUP), (16, 5, no_id), (32, others, no_id)]
@@ -145,7 +189,8 @@ def team_by_acl(top):
 
 
 os.umask(0o022)
-for case in [hostile_names, failed_change, replaced_folder, changed_group, team_by_acl]:
+for case in [hostile_names, failed_change, replaced_folder, changed_group, chmod_that_misses,
+             odd_birth_time, team_by_acl]:
     # Unlike the working folder, /tmp has no closed folder above it to add to the counts.
     with tempfile.TemporaryDirectory(dir=b"/tmp") as folder:
         case(folder)

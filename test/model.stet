@@ -3,9 +3,10 @@
 import exec
 import io
 import json { Json }
+import system
 import /src/linux { Person, allows, digit_has, enters, file_allows }
 import /src/permissions { Grant, Holder, Mode, Permissions, Right }
-import /src/tree { Folder }
+import /src/tree { Folder, Stamp }
 
 const helper: [u8] = embed "kernel.py"
 
@@ -78,8 +79,9 @@ fn model_enters(folders: [Folder], at: Size, person: Person) -> Bool {
 
 fn agrees(case: Case) -> Bool {
   person = Person { user: case.person.user, groups: case.person.groups }
+  stamp = Stamp { device: 1, inode: 1, changed: system.FileTime.from_seconds(0) }
   folders = case.folders.map(entry => {
-    Folder { name: "", parent: entry.parent, permissions: permissions_of(entry.permissions) }
+    Folder { name: "", parent: entry.parent, permissions: permissions_of(entry.permissions), stamp }
   })
 
   for (entries, are_files) in [(case.folders, false), (case.files, true)] {

@@ -1,0 +1,45 @@
+export LC_ALL=C
+status=0
+
+complain() {
+  printf '%s: %s\n' "${path@Q}" "$1" >&2
+  status=1
+}
+
+has_link() {
+  local part=$1
+  while [[ $part && ! -L $part ]]; do part=${part%/*}; done
+  [[ $part ]]
+}
+
+# Usage: checked_chmod BITS PATH MODE to MODE OWNER:GROUP DEVICE:INODE CHANGE_TIME
+# It changes an item only if it's still as it was surveyed.
+checked_chmod() {
+  local bits=$1 path=$2 before=$3 after=$5 ids=$6 place=$7 time=$8
+  local found mode user group inode born changed
+  found=$(exec stat -c '%03a %u %g %d:%i %.9W %.9Z' "$path" 2>&1) ||
+    { complain "skipped, as it can't be examined: ${found##*: }"; return; }
+  read -r mode user group inode born changed <<< "$found"
+
+  if has_link "$path"; then
+    complain "skipped, as its path has a symbolic link in it"
+  # A new item may get a removed one's inode, but is born after that one's change time.
+  elif [[ $inode != "$place" ]] || ! (( ${born/./} <= time || ${changed/./} == time )); then
+    complain "skipped, as it has been replaced"
+  elif [[ $user != "${ids%:*}" ]]; then
+    complain "skipped, as its owner has changed"
+  elif [[ $group != "${ids#*:}" ]]; then
+    complain "skipped, as its group has changed"
+  elif [[ $mode == "$after" ]]; then
+    return
+  elif [[ $mode != "$before" ]]; then
+    complain "skipped, as its mode has changed to $mode"
+  # Clearing bits, unlike setting a mode, can't open something that's swapped in just now.
+  elif ! found=$(exec chmod "$bits" "$path" 2>&1); then
+    complain "chmod failed: ${found##*: }"
+  elif ! found=$(exec stat -c '%03a %d:%i' "$path" 2>&1) || [[ ${found#* } != "$place" ]]; then
+    complain "it was moved or replaced during its chmod"
+  elif [[ ${found% *} != "$after" ]]; then
+    complain "chmod left it with mode ${found% *}, and not $after"
+  fi
+}
