@@ -7,6 +7,8 @@ import struct
 import subprocess
 import tempfile
 
+import kernel
+
 PROGRAM = os.environ["PROGRAM"]
 OWN_GROUP = str(os.getegid())
 ACL_GROUP = 54321
@@ -45,7 +47,7 @@ def saved_script(top):
     return run(top, "--team", OWN_GROUP, "--script").stdout
 
 
-def run_script(script, **fakes):
+def run_script(script, prepare=None, **fakes):
     """Returns the exit code and the lines of standard error. Each fake is a line of sh that stands
     in for the command of its name."""
     with tempfile.TemporaryDirectory(dir=".") as folder:
@@ -54,7 +56,8 @@ def run_script(script, **fakes):
                 file.write(f"#!/bin/sh\n{line}\n")
             os.chmod(f"{folder}/{name}", 0o755)
         settings = {**os.environ, "PATH": f"{os.path.abspath(folder)}:{os.environ['PATH']}"}
-        result = subprocess.run(["bash"], input=script, capture_output=True, env=settings)
+        result = subprocess.run(["bash"], input=script, capture_output=True, env=settings,
+                                preexec_fn=prepare)
     assert result.stdout == b"", result
     return result.returncode, result.stderr.decode().splitlines()
 
@@ -143,6 +146,37 @@ def changed_group(top):
     assert (mode(a), mode(b)) == (0o750, 0o750)
 
 
+def run_as_owner(script, groups):
+    """Without its capabilities, root is an ordinary owner to the kernel. `id` says so too."""
+    answers = f'case $1 in -u) echo 1000;; -G) echo {" ".join(map(str, groups))};; *) false;; esac'
+    return run_script(script, kernel.give_up_capabilities, id=answers)
+
+
+def setgid_complaint(path, group):
+    return f"'{path}': skipped, as it's setgid, so only root or an owner in group {group} can change it"
+
+
+def setgid_folder(hr):
+    if os.geteuid() != 0:
+        return skip("only root can give a folder to another group")
+    comp = hr.decode() + "/comp"
+    make_file(f"{comp}/2027.csv")
+    os.chmod(hr, 0o750)
+
+    def script_for(group):
+        for path in [comp, f"{comp}/2027.csv"]:
+            os.chown(path, -1, group)
+        os.chmod(comp, 0o2775)
+        return run(comp, "--team", str(group), "--script").stdout
+
+    script = script_for(OTHER_GROUP)
+    outcome = run_as_owner(script, [OWN_GROUP])
+    assert mode(comp) == 0o2775 and outcome == (1, [setgid_complaint(comp, OTHER_GROUP)])
+    assert run_script(script) == (0, []) and mode(comp) == 0o2770
+    assert run_as_owner(script, [OWN_GROUP]) == (0, [])
+    assert run_as_owner(script_for(os.getegid()), [OWN_GROUP]) == (0, []) and mode(comp) == 0o2770
+
+
 def chmod_that_misses(top):
     make_file(top + b"/a/pay.csv")
     os.chmod(top, 0o750)
@@ -189,8 +223,8 @@ def team_by_acl(top):
 
 
 os.umask(0o022)
-for case in [hostile_names, failed_change, replaced_folder, changed_group, chmod_that_misses,
-             odd_birth_time, team_by_acl]:
+for case in [hostile_names, failed_change, replaced_folder, changed_group, setgid_folder,
+             chmod_that_misses, odd_birth_time, team_by_acl]:
     # Unlike the working folder, /tmp has no closed folder above it to add to the counts.
     with tempfile.TemporaryDirectory(dir=b"/tmp") as folder:
         case(folder)
