@@ -1,6 +1,7 @@
 #!/usr/bin/env python3
 """Surveys real trees, runs the script that the program proposes, and checks the modes after."""
 import errno
+import itertools
 import os
 import shutil
 import struct
@@ -177,6 +178,32 @@ def setgid_folder(hr):
     assert run_as_owner(script_for(os.getegid()), [OWN_GROUP]) == (0, []) and mode(comp) == 0o2770
 
 
+def every_special_bit(top):
+    """Whoever runs the script, an item ends with its planned mode, or is named and left alone."""
+    if os.geteuid() != 0:
+        return skip("only root can give a folder to another group")
+    items = {}
+    for bits, is_folder, group in itertools.product(range(8), [False, True],
+                                                    [os.getegid(), OTHER_GROUP]):
+        path = f"{top.decode()}/{bits} {is_folder} {group}"
+        make_file(f"{path}/pay.csv" if is_folder else path)
+        os.chown(path, -1, group)
+        items[path] = (bits << 9 | 0o775, group)
+
+    lookalikes = [f"1{OTHER_GROUP}", f"{OTHER_GROUP}1", OTHER_GROUP // 10]
+    for groups in [None, [OWN_GROUP], [OWN_GROUP, *lookalikes], [*lookalikes, OWN_GROUP]]:
+        for path, (before, _) in items.items():
+            os.chmod(path, before)
+        script = run(top, "--member", "0", "--script").stdout
+        code, lines = run_as_owner(script, groups) if groups else run_script(script)
+        complaints = []
+        for path, (before, group) in items.items():
+            is_refused = groups and before & 0o2000 and group == OTHER_GROUP
+            assert mode(path) == (before if is_refused else before & 0o7770), (path, groups)
+            complaints += [setgid_complaint(path, group)] if is_refused else []
+        assert (code, sorted(lines)) == (1 if complaints else 0, sorted(complaints))
+
+
 def chmod_that_misses(top):
     make_file(top + b"/a/pay.csv")
     os.chmod(top, 0o750)
@@ -223,8 +250,8 @@ def team_by_acl(top):
 
 
 os.umask(0o022)
-for case in [hostile_names, failed_change, replaced_folder, changed_group, setgid_folder,
-             chmod_that_misses, odd_birth_time, team_by_acl]:
+for case in [hostile_names, failed_change, replaced_folder, changed_group, every_special_bit,
+             setgid_folder, chmod_that_misses, odd_birth_time, team_by_acl]:
     # Unlike the working folder, /tmp has no closed folder above it to add to the counts.
     with tempfile.TemporaryDirectory(dir=b"/tmp") as folder:
         case(folder)
