@@ -6,9 +6,6 @@
 - **Which files are sensitive?** Every regular file in the tree, unless `--sensitive` picks some.
 - **What if no tighter mode is safe?** If the team itself depends on the bits for "others", a second
   barrier and the team's access conflict. The team's access wins, and the file is listed.
-- **Who runs the script?** It's meant for root, or for an owner who's in each item's group. For any
-  other owner, Linux also clears the setgid bit, so 2775 becomes 770 with no warning, and new files
-  stop going to the team's group. The script could refuse those changes.
 - **Should a bind mount make a file unknown?** It doesn't. A file that's mounted at a second place in
   the tree passes for a hard link, and can hide one that wasn't found, against rule 2. Telling them
   apart would mean reading the system's list of mounts.

@@ -36,8 +36,7 @@ With a umask of 022, in the group 1000, that prints:
       chmod o-rwx /tmp/demo/hr/comp  # 755 to 750
     That leaves 2 of 2 sensitive files behind two or more barriers.
 
-To carry out the plan, save it, read it and run it. Run it as root or as an owner who's in each
-item's group, or Linux will clear the setgid bits too.
+To carry out the plan, save it, read it, and run it as root or as the items' owner.
 
     tmp/one-mistake /tmp/demo/hr/comp --team "$(id -g)" --script > /tmp/demo/plan.sh
     bash /tmp/demo/plan.sh
@@ -47,6 +46,9 @@ that was surveyed, with the same owner, group and mode. Otherwise it prints the 
 on standard error, and goes on. It passes silently over an item that already has its planned mode,
 so it's safe to run twice. It exits with 0 if every item ends with its planned mode and none was
 skipped, and else with 1. It needs bash 4.4 and GNU coreutils.
+
+It also skips a setgid item unless it's run by root or by someone in the item's group, since Linux
+would clear that bit too. Mind that if you type the report's plain `chmod` commands yourself.
 
 Its check can't see:
 - a changed ACL, or a swap in the last instant before the `chmod`. That only ever clears bits for
@@ -106,7 +108,8 @@ can read a file's contents.
 
 None changes to another user. The first two give the files the test's own ids where the person's would be,
 and ask access(2) with no capabilities. So someone in several groups is tried as one group with
-several ACL entries.
+several ACL entries. An owner who runs the script is played by root with no capabilities and a
+made-up `id`.
 
 **Only tested:** reading the tree and its ACLs, noticing what can't be read (also on a failing disk)
 or changes during the survey, patterns, account names, that each step is given the right tree, team

@@ -1,5 +1,7 @@
 export LC_ALL=C
 status=0
+my_user=$(id -u)
+my_groups=$(id -G)
 
 complain() {
   printf '%s: %s\n' "${path@Q}" "$1" >&2
@@ -34,6 +36,9 @@ checked_chmod() {
     return
   elif [[ $mode != "$before" ]]; then
     complain "skipped, as its mode has changed to $mode"
+  # For anyone else, Linux would clear that bit too.
+  elif (( 8#$mode & 8#2000 )) && [[ $my_user != 0 && " $my_groups " != *" $group "* ]]; then
+    complain "skipped, as it's setgid, so only root or an owner in group $group can change it"
   # Clearing bits, unlike setting a mode, can't open something that's swapped in just now.
   elif ! found=$(exec chmod "$bits" "$path" 2>&1); then
     complain "chmod failed: ${found##*: }"
