@@ -140,6 +140,47 @@ test "a pattern that picks nothing doesn't hide a folder that couldn't be read" 
   })
 }
 
+fn symlink(target: Path, at: Path) {
+  main_host().run_function(() => file_details.make_symlink(target, at))
+}
+
+test "links that lead out of the tree are listed, and leave no all-clear" with scenarios {
+  (options, files, python) = each(
+    ("", 1, "  /srv/hr/comp/python: leads outside the tree, to /bin/python3\n"),
+    (" --sensitive *.csv", 1, ""),
+    (" --sensitive 2027.csv", 0, ""),
+  )
+  expected = """
+    Survey of /srv/hr/comp: {files.with_noun("sensitive file", "sensitive files")}
+            0  readable by everyone now
+            0  one mistake from exposed
+            {files}  behind two or more barriers
+            0  with unknown protection
+
+    Not surveyed, so files may be missing from this report:
+      /srv/hr/comp/2027.csv: leads outside the tree, to '/srv/old pay/2027.csv'
+      /srv/hr/comp/archive: leads outside the tree, to '/srv/old pay'
+    {python}  /srv/hr/comp/up: leads outside the tree, to /srv/hr
+
+    For a plan of tighter modes, name the team with --team or --member.
+
+    """
+  scenarios.run(main, autostart: false, () => {
+    write_file("/srv/hr/comp/own.csv", "")
+    write_file("/srv/old pay/2027.csv", "")
+    write_file("/bin/python3", "")
+    chmod("/srv/hr", 0o750)
+    chmod("/srv/hr/comp", 0o750)
+    symlink("../comp/own.csv", "/srv/hr/comp/latest.csv")
+    symlink("nothing", "/srv/hr/comp/gone.csv")
+    symlink("../../old pay/2027.csv", "/srv/hr/comp/2027.csv")
+    symlink("/bin/python3", "/srv/hr/comp/python")
+    symlink("/srv/old pay", "/srv/hr/comp/archive")
+    symlink("..", "/srv/hr/comp/up")
+    expect run_command("/srv/hr/comp{options}") == CommandResult { exit_code: 3, stdout: expected }
+  })
+}
+
 test "the plan closes the highest folder that the team's group has" with scenarios {
   expected = """
     Plan that keeps the access of group comp:
