@@ -432,3 +432,18 @@ test "a way to the top that changes during the survey gives no mixed report" wit
     expect_no_mixed_report("/current --all", change)
   })
 }
+
+test "a link out of the tree isn't missed when its path changes during the survey" with scenarios {
+  change = each(
+    Edit.move("/srv/hr", "/moved"),
+    Edit.swap("/srv/hr", "/srv/www"),
+    Edit.move("/srv/hr/comp/pay/link", "/srv/hr/comp/link"),
+  )
+  with_tree(() => {
+    chmod("/srv/hr/comp", 0o750)
+    symlink("/etc/group", "/srv/hr/comp/pay/link")
+    write_file("/srv/www/comp/pay/link", "")
+    during = survey_during("/srv/hr/comp", each(1..=most_operations), () => change.apply())
+    expect during.exit_code is 2 | 3 or during == run_command("/srv/hr/comp")
+  })
+}
