@@ -9,8 +9,6 @@
 - **Should a bind mount make a file unknown?** It doesn't. A file that's mounted at a second place in
   the tree passes for a hard link, and can hide one that wasn't found, against rule 2. Telling them
   apart would mean reading the system's list of mounts.
-- **Should the targets of symbolic links be surveyed?** They aren't, and aren't mentioned. A tree that
-  has only links to exposed files elsewhere has 0 sensitive files, and exits with 0.
 - **May the survey open a file to read its ACL?** It doesn't, so a file that the team reads by its
   own ACL can be listed as at risk though it could be closed.
 - **Should a busy tree exit with 3?** It does if any folder changes during the survey, even if only
@@ -28,8 +26,13 @@
 8. The script changes only what was surveyed, and only as its plan shows, or else tells me.
 
 ## Other rules
-- Only regular files are surveyed. A symbolic link isn't a route, and isn't followed unless it's on
-  the way to the top. The survey enters other disks that are mounted in the tree.
+- Only regular files are surveyed. A symbolic link isn't a route, and the walk follows none unless
+  it's on the way to the top. The survey enters other disks that are mounted in the tree.
+- A link that leads into the tree, to nothing, round a loop, or to a device, a pipe or a socket isn't
+  mentioned. A chain that's too long for Linux to follow counts as a loop. A link whose own path or
+  target's has 4,096 bytes or more can't be looked up, and is listed.
+- A target is in the tree if its real path is. So a link to a surveyed file's hard link or mount
+  elsewhere is listed.
 - "Everyone" is someone who owns nothing on the route and is in none of its groups. A group counts as
   closed however many people are in it.
 - A file is also unknown if it changed between the sightings of two of its names, or has more names
@@ -41,7 +44,8 @@
   file itself if that's safe, as no other barrier is sure to be on its unseen routes.
 - A file that's already exposed isn't counted in any folder's ranking.
 - Patterns are written as in a .gitignore at the top, without `!`, and case matters. One matching
-  name makes a file sensitive. A pattern that matches no file is an error.
+  name makes a file sensitive. A pattern that matches no file is an error, even if it matches a link
+  to a folder or a link into the tree.
 - The plan closes the highest folders that it safely can, which may also hide files that aren't
   sensitive. It never changes an owner, a group, a folder above the tree or one that's mounted twice.
 - If two barriers are out of reach, the plan still gives an exposed file one. It's never cut by `-n`.

@@ -66,8 +66,13 @@ Its check can't see:
 | `--script` | Print just the plan, as a bash script |
 
 It exits with 0 if every sensitive file has two barriers now, 1 if any has fewer or an unknown
-number, 2 for an error, and 3 if part of the tree couldn't be surveyed or changed meanwhile. Run it
-as someone who can list every folder. A million files take about 4 seconds and 330 MB.
+number, 2 for an error, and 3 if anything is listed under "Not surveyed". Run it as someone who can
+list every folder. A million files take about 4 seconds and 330 MB.
+
+That list has what couldn't be read or changed meanwhile, and each symbolic link that finally leads
+to a regular file or a folder outside the tree, or can't be looked up. A link's target isn't surveyed
+or planned for. With `--sensitive`, a link to a file is listed only if a pattern matches the link's
+own path, which counts as that pattern's match.
 
 It doesn't see routes through mounts outside the tree or through network shares, or any access
 control other than modes and POSIX ACLs. If a single file is bind-mounted at a second place in the
@@ -79,7 +84,8 @@ tree, that place passes for one of its hard links.
 - Two names are joined just when they have the same device and inode, and none is lost or made up.
   A file has a known count just when it was the same at each sighting and all its links were met.
 - `--sensitive` keeps just the files that a pattern matched, with all their names, and hides nothing
-  that couldn't be surveyed. Which files a pattern matches is only tested.
+  that wasn't surveyed, apart from links to files that no pattern matched. Which files and links a
+  pattern matches is only tested.
 - A file's count is that of its weakest route, and is 0 just when a stranger could read it by one of
   the names that were found.
 - The number beside a folder is exactly how many files its opening would expose. The ranking is in
@@ -88,8 +94,9 @@ tree, that place passes for one of its hard links.
   above the tree or was met twice.
 - The files still at risk are just those that lack two barriers after the plan or have unseen names,
   each once and with its count. So the number that are left safe is exact.
-- A survey that finishes exits with 3 just when the walk reported a gap, and otherwise with 0 just
-  when every sensitive file is known to have two barriers. One that fails exits with 2.
+- A survey that finishes exits with 3 just when the walk reported a gap that `--sensitive` kept, and
+  otherwise with 0 just when every sensitive file is known to have two barriers. One that fails exits
+  with 2.
 
 **Checked on every run:** no change in the plan takes a right from anyone on the team, whatever other
 groups they're in. The check is proved against the model of Linux's rules in src/linux.stet. It's
@@ -112,8 +119,9 @@ several ACL entries. An owner who runs the script is played by root with no capa
 made-up `id`.
 
 **Only tested:** reading the tree and its ACLs, noticing what can't be read (also on a failing disk)
-or changes during the survey, patterns, account names, that each step is given the right tree, team
-and patterns, and the printed report and script. Folders that are mounted twice are tried only with
+or changes during the survey, where symbolic links lead (test/links.py checks 600 drawn trees against
+the kernel), patterns, account names, that each step is given the right tree, team and patterns, and
+the printed report and script. Folders that are mounted twice are tried only with
 made-up metadata. The search for the plan is tested too: that it does as well as every change that
 passes the check would, that it protects a tree that's in the team's group, and that no shorter list
 does as well if there are no hard links. With hard links, the list is short but may not be the

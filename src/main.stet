@@ -12,7 +12,7 @@ import ./team { Member }
 
 // Counts the mode changes between each file in FOLDER and being readable by everyone. It changes
 // nothing. Exits with 0 if every sensitive file has two barriers, 1 if not, 2 for an error, and 3
-// if part of the tree couldn't be surveyed or changed meanwhile.
+// if part of the tree couldn't be surveyed, changed meanwhile, or is a link that leads out of it.
 data Options {
   folder: cli.File,
   team: List<Text>,       // plan for everyone in this group to keep their access
@@ -58,7 +58,16 @@ fn output(options: Options, team: [Member], found: Scan, counts: [Protection]) -
 
 fn run(options: Options) -> Outcome {
   claim if succeeds {
-    any scan(_) returned whole { (result is :incomplete) == (whole.gaps.size > 0) }
+    any keep_sensitive(_, _) returned found { (result is :incomplete) == (found.gaps.size > 0) }
+  }
+
+  // Whatever the walk couldn't see rules out a clean result, unless a pattern can leave it out.
+  claim if succeeds and result is not :incomplete {
+    any scan(_) returned whole {
+      every gap in whole.gaps {
+        gap.reason is :link_to_file(_, _) and options.sensitive.size > 0
+      }
+    }
   }
 
   claim if succeeds and result is not :incomplete {

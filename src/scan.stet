@@ -7,21 +7,36 @@ import unix { FileInfo, Metadata }
 import ./acl
 import ./collector { Collector }
 import ./permissions { Grant }
-import ./tree { Stamp, Tree, stamp_of }
+import ./quoting { quoted }
+import ./tree { Name, Stamp, Tree, stamp_of }
 
-// A part of the tree that couldn't be examined.
-pub data Gap { path: Text, reason: system.FsError }
+// A part of the tree that couldn't be examined, or a symbolic link that leads out of it.
+pub data Gap { path: Text, reason: Reason }
+
+// A target is a real, absolute path.
+pub type Reason =
+  | failed(system.FsError)
+  | too_long
+  | link_to_folder(target: Text)
+  | link_to_file(target: Text, link: Name)
+
+pub Reason is Shown {
+  fn text(self) -> Text {
+    match self {
+      :failed(error) => "{error}"
+      :too_long => "a name or a path is too long"
+      :link_to_folder(target) | :link_to_file(target, _) =>
+        "leads outside the tree, to {quoted(target)}"
+    }
+  }
+}
 
 // `top` is the position of the folder that was asked for. Those before it are the ones above it.
 pub data Scan { tree: Tree, top: Size, gaps: List<Gap> }
 
 pub fn scan(path: Path) -> Scan {
   // A symbolic link on the way isn't a route of its own, so go by where the folder really is.
-  real_path = match Disk.real_path(path) {
-    :ok(text) => text
-    :failed(reason) => fail io.error(path, reason)
-  }
-
+  real_path = real_path_of(path)
   folder = io.Folder.open_to_read(path)
   var collector = Collector()
   parent = add_folders_above(edit collector, real_path)
@@ -35,9 +50,8 @@ pub fn scan(path: Path) -> Scan {
 
   var gaps = List<Gap>(), route: List<Size> = [top]
   file_trees.walk_in(folder, entry => {
-    visit(edit collector, edit route, entry) catch e {
-      below = system.decode_file_name(entry.relative_path)
-      gaps.push(Gap { path: "{real_path.trim_suffix("/")}/{below}", reason: e.reason })
+    visit(edit collector, edit gaps, edit route, real_path, entry) catch e {
+      gaps.push(Gap { path: path_of(entry, real_path), reason: :failed(e.reason) })
       :skip
     }
   })
@@ -47,7 +61,7 @@ pub fn scan(path: Path) -> Scan {
   latest = folder_stamps(folder)
   for at in top..tree.folders.size {
     if not latest.has(tree.folders[at].stamp) {
-      gaps.push(Gap { path: tree.folder_path(at), reason: :changed })
+      gaps.push(Gap { path: tree.folder_path(at), reason: :failed(:changed) })
     }
   }
 
@@ -85,8 +99,18 @@ fn folder_at(path: Path) -> Metadata {
   found
 }
 
+fn path_of(entry: WalkEntry, top_path: Str) -> Text {
+  "{top_path.trim_suffix("/")}/{system.decode_file_name(entry.relative_path)}"
+}
+
 // `route` holds the positions of the folders that the walk is in, from the top down.
-fn visit(edit collector: Collector, edit route: List<Size>, entry: WalkEntry) -> WalkAction {
+fn visit(
+  edit collector: Collector,
+  edit gaps: List<Gap>,
+  edit route: List<Size>,
+  top_path: Str,
+  entry: WalkEntry,
+) -> WalkAction {
   listed_kind = match entry.event {
     :found(kind) => kind
     :failed(reason) => fail file_trees.error_at(entry, reason)
@@ -111,11 +135,52 @@ fn visit(edit collector: Collector, edit route: List<Size>, entry: WalkEntry) ->
       route.push(collector.add_folder(parent, name, found, grants))
     }
     :file => collector.add_file(parent, name, found)
-    // Following a symbolic link takes the same permissions as its target's own route.
-    :link | :pipe | :socket | :char_device | :block_device | :unknown => {}
+    // Following a symbolic link takes the same permissions as its target's own route, so it only
+    // matters if that route isn't surveyed.
+    :link => {
+      path = path_of(entry, top_path)
+      link = Name { folder: parent, text: name }
+      if link_reason(system.any_path(path), link, found, top_path) is some(reason) {
+        gaps.push(Gap { path, reason })
+      }
+    }
+    :pipe | :socket | :char_device | :block_device | :unknown => {}
   }
 
   :enter
+}
+
+// Returns why the symbolic link at `path` is a gap, if it is one. `found` is what the walk met.
+fn link_reason(path: Path, link: Name, found: Metadata, top_path: Str) -> Reason? {
+  FileInfo.forget_causes()
+  reason = way_out(path, link, top_path) catch e {
+    // A loop and a long name are both `:invalid`, so only the system's own error tells them apart.
+    match FileInfo.take_cause(e.reason)?.name() {
+      some("ELOOP") => none
+      some("ENAMETOOLONG") => return :too_long
+      else => return :failed(e.reason)
+    }
+  }
+
+  // If a folder above has been moved, the answer was about some other link, or about none.
+  is_same = file_details.metadata(path, follow: false)?.is_same_file(found) else false
+  if is_same { reason } else { :failed(:changed) }
+}
+
+// Returns none unless the link finally leads to a regular file or a folder outside the tree.
+fn way_out(path: Path, link: Name, top_path: Str) -> Reason? {
+  kind = try file_details.metadata(path, follow: true)?.kind
+  if kind is not (:file | :folder) { return none }
+  target = real_path_of(path)
+  if "{target}/".starts_with("{top_path.trim_suffix("/")}/") { return none }
+  if kind is :file { :link_to_file(target, link) } else { :link_to_folder(target) }
+}
+
+fn real_path_of(path: Path) -> Text {
+  match Disk.real_path(path) {
+    :ok(text) => text
+    :failed(reason) => fail io.error(path, reason)
+  }
 }
 
 fn read_acl(folder: system.OpenFile, owning_group: Int) -> List<Grant> {

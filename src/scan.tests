@@ -51,8 +51,8 @@ test "what can't be listed or entered is a gap, and the rest is still read" {
   file_details.chmod("hr/pay/b", 0o600)
   found = scan("hr/pay")
   expect found.gaps == [
-    Gap { path: "/here/hr/pay/a", reason: :denied },
-    Gap { path: "/here/hr/pay/b/two", reason: :denied },
+    Gap { path: "/here/hr/pay/a", reason: :failed(:denied) },
+    Gap { path: "/here/hr/pay/b/two", reason: :failed(:denied) },
   ]
   expect paths_of_files(found) == [["/here/hr/pay/three"]] and found.tree.files[0].has_unseen_names
 }
@@ -86,7 +86,7 @@ test "a folder whose listing fails is a gap" {
   // The walk tries both ways to list a subfolder.
   FileInfo.read_names.answer_next(:failed(:other))
   FileInfo.read_folder.answer_next(:failed(:other))
-  expect scan("hr/pay").gaps == [Gap { path: "/here/hr/pay/a", reason: :other }]
+  expect scan("hr/pay").gaps == [Gap { path: "/here/hr/pay/a", reason: :failed(:other) }]
 }
 
 test "a file that has gone since it was listed is left out, and one that's now a folder is a gap" {
@@ -96,7 +96,7 @@ test "a file that has gone since it was listed is left out, and one that's now a
   ]))
   found = scan("hr/pay")
   expect found.tree.files.is_empty()
-    and found.gaps == [Gap { path: "/here/hr/pay/a", reason: :changed }]
+    and found.gaps == [Gap { path: "/here/hr/pay/a", reason: :failed(:changed) }]
 }
 
 test "the top has to be a folder" {
@@ -116,4 +116,17 @@ test "whatever fails, a scan that reports no gap has read the whole tree" {
     found = scan("hr/pay") catch _ { return }
     expect found.tree == whole.tree or not found.gaps.is_empty()
   })
+}
+
+test "whatever fails, a link out of the tree leaves a gap" {
+  file_details.make_symlink("..", "hr/pay/up")
+  simulate(() => {
+    found = scan("hr/pay") catch _ { return }
+    expect not found.gaps.is_empty()
+  })
+}
+
+test "no link leads out of the root of the file system" {
+  file_details.make_symlink(each("/", "/here/hr"), "hr/pay/link")
+  expect scan("/").gaps.is_empty()
 }

@@ -21,22 +21,39 @@ pub PatternError is Shown {
 spec fn is_picked(found: Scan, patterns: [Text], file: Int) -> Bool {
   any text in patterns {
     GitPattern.parse(text) is some(pattern)
-      and any at in matching_files(found, pattern) { at == file }
+      and any at in matches_of(found, pattern).files { at == file }
   }
 }
 
-// Keeps each file that has a matching name, along with its other names. With no patterns, every
-// file is sensitive. A pattern that matches nothing fails, since a typo would give an all-clear.
+// Only a link to a file is ever left out. Any other gap may hide a file of any name.
+spec fn is_listed(found: Scan, patterns: [Text], gap: Int) -> Bool {
+  found.gaps.get(gap)?.reason is not some(:link_to_file(_, _)) or any text in patterns {
+    GitPattern.parse(text) is some(pattern)
+      and any at in matches_of(found, pattern).gaps { at == gap }
+  }
+}
+
+// Keeps each file that has a matching name, along with its other names, and each link to a file
+// outside whose own path matches. With no patterns, every file is sensitive. A pattern that matches
+// nothing fails, since a typo would give an all-clear.
 pub fn keep_sensitive(take found: Scan, patterns: [Text]) -> Scan {
-  // Narrowing the survey hides no gap, and takes no folder off a route.
+  // Narrowing the survey takes no folder off a route.
   claim if succeeds {
-    result.gaps == (old found).gaps
-      and result.top == (old found).top
-      and result.tree.folders == (old found).tree.folders
+    result.top == (old found).top and result.tree.folders == (old found).tree.folders
   }
 
-  // A pattern is only said to match no file if the whole tree was seen.
-  claim if fails PatternError.unmatched(_) { (old found).gaps.is_empty() }
+  // It hides no gap, apart from the links to files that no pattern matches.
+  claim if succeeds {
+    result.gaps
+      == range_list(0, (old found).gaps.size)
+        .filter(at => patterns.is_empty() or is_listed(old found, patterns, at))
+        .map(at => (old found).gaps[at])
+  }
+
+  // A pattern is only said to match no file if every name in the tree was seen.
+  claim if fails PatternError.unmatched(_) {
+    every gap in (old found).gaps { gap.reason is :link_to_file(_, _) }
+  }
 
   // It keeps just the files that some pattern picks, each once and unchanged.
   claim if succeeds {
@@ -48,62 +65,98 @@ pub fn keep_sensitive(take found: Scan, patterns: [Text]) -> Scan {
 
   if patterns.is_empty() { return found }
 
-  is_sensitive = picked_files(found, patterns)
+  picks = picks_of(found, patterns)
   Scan { tree, top, gaps } = take found
   Tree { folders, files } = take tree
-  spec all_files = files
-  var kept = List<File>()
-  for at, file in take files {
-    invariant kept
-      == range_list(0, at).filter(each => is_sensitive[each]).map(each => all_files[each])
-
-    if is_sensitive[at] { kept.push(file) }
+  Scan {
+    tree: Tree { folders, files: kept(files, picks.files) },
+    top,
+    gaps: kept(gaps, picks.gaps),
   }
-
-  Scan { tree: Tree { folders, files: kept }, top, gaps }
 }
 
-// Returns, for each file, whether any pattern picks it.
-fn picked_files(found: Scan, patterns: [Text]) -> List<Bool> {
+fn kept<T: Copy + Equal>(take items: List<T>, flags: [Bool]) -> List<T> {
+  claim result == range_list(0, (old items).size).filter(at => flags[at]).map(at => (old items)[at])
+
+  var chosen = List<T>()
+  for at, item in take items {
+    invariant chosen == range_list(0, at).filter(each => flags[each]).map(each => (old items)[each])
+
+    if flags[at] { chosen.push(item) }
+  }
+
+  chosen
+}
+
+// Whether to keep each of a scan's files, and each of its gaps.
+data Picks { files: List<Bool>, gaps: List<Bool> }
+
+fn picks_of(found: Scan, patterns: [Text]) -> Picks {
   claim if succeeds {
-    result.size == found.tree.files.size
-      and every at, flag in result { flag == is_picked(found, patterns, at) }
+    result.files.size == found.tree.files.size
+      and every at, flag in result.files { flag == is_picked(found, patterns, at) }
+  }
+
+  claim if succeeds {
+    result.gaps.size == found.gaps.size
+      and every at, flag in result.gaps { flag == is_listed(found, patterns, at) }
   }
 
   claim if succeeds {
     every text in patterns {
-      GitPattern.parse(text) is some(pattern) and matching_files(found, pattern).size > 0
+      GitPattern.parse(text) is some(pattern)
+        and matches_of(found, pattern).files.size + matches_of(found, pattern).gaps.size > 0
     }
   }
 
-  claim if fails PatternError.unmatched(_) { found.gaps.is_empty() }
+  claim if fails PatternError.unmatched(_) {
+    every gap in found.gaps { gap.reason is :link_to_file(_, _) }
+  }
 
-  var is_sensitive = List.filled(found.tree.files.size, false)
+  var files = List.filled(found.tree.files.size, false)
+  var gaps = found.gaps.map(may_hide_names)
   for text in patterns {
     pattern = GitPattern.parse(text) else fail PatternError.malformed(text)
-    matching = matching_files(found, pattern)
-    if matching.is_empty() {
-      if found.gaps.first() is some(gap) { fail PatternError.maybe_in_gap(text, gap) }
-      fail PatternError.unmatched(text)
+    matches = matches_of(found, pattern)
+    if matches.files.is_empty() and matches.gaps.is_empty() {
+      gap = found.gaps.first_where(may_hide_names) else fail PatternError.unmatched(text)
+      fail PatternError.maybe_in_gap(text, gap)
     }
 
-    spec before = is_sensitive
-    for marked, at in matching {
-      invariant every each, flag in is_sensitive {
-        flag == (before[each] or any other in matching[..marked] { other == each })
-      }
-
-      is_sensitive[at] = true
-    }
+    mark(edit files, matches.files)
+    mark(edit gaps, matches.gaps)
   }
 
-  is_sensitive
+  Picks { files, gaps }
+}
+
+fn may_hide_names(gap: Gap) -> Bool { gap.reason is not :link_to_file(_, _) }
+
+fn mark(edit flags: [Bool], positions: [Size]) {
+  claim every at, flag in flags {
+    flag == ((old flags)[at] or any each in positions { each == at })
+  }
+
+  for done, position in positions {
+    invariant every at, flag in flags {
+      flag == ((old flags)[at] or any each in positions[..done] { each == at })
+    }
+
+    flags[position] = true
+  }
 }
 
 // `prefix` is a folder's path from the top, with a slash after each name.
 data Place { prefix: Text = "", is_matched: Bool = false }
 
-fn matching_files(found: Scan, pattern: GitPattern) -> List<Size> {
+fn Place.matches(self, pattern: GitPattern, name: Str) -> Bool {
+  @is_matched or pattern.matches(@prefix + name, false)
+}
+
+// The positions of the files that a pattern matches, and of the gaps that are links to files.
+data Matches { files: List<Size> = [], gaps: List<Size> = [] }
+
+fn matches_of(found: Scan, pattern: GitPattern) -> Matches {
   var places = List.filled(found.top + 1, Place {})
   for folder in found.tree.folders[found.top + 1..] {
     above = places[folder.parent else panic("a folder below the top has a parent")]
@@ -112,15 +165,18 @@ fn matching_files(found: Scan, pattern: GitPattern) -> List<Size> {
     places.push(Place { prefix: "{path}/", is_matched })
   }
 
-  var matching = List<Size>()
+  var matches = Matches {}
   for at, file in found.tree.files {
-    is_matched = file.names.any(name => {
-      place = places[name.folder]
-      place.is_matched or pattern.matches(place.prefix + name.text, false)
-    })
-
-    if is_matched { matching.push(at) }
+    if file.names.any(name => places[name.folder].matches(pattern, name.text)) {
+      matches.files.push(at)
+    }
   }
 
-  matching
+  for at, gap in found.gaps {
+    if gap.reason is :link_to_file(_, link) and places[link.folder].matches(pattern, link.text) {
+      matches.gaps.push(at)
+    }
+  }
+
+  matches
 }

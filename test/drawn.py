@@ -33,7 +33,7 @@ class Tree:
             self.folders.append(f"{rng.choice(self.folders[1:])}/dir {at}")
         for folder in self.folders:
             os.mkdir(folder)
-        os.symlink(base, f"{rng.choice(self.folders[1:])}/shortcut.csv")
+        os.symlink(self.top, f"{rng.choice(self.folders[1:])}/shortcut.csv")
 
         self.files, self.outside = [], {}
         for at in range(rng.randrange(1, 7)):

@@ -1,5 +1,5 @@
 #!/usr/bin/env python3
-"""Surveys a wide tree, a file with many links, and a tree that's deeper than a path can name."""
+"""Surveys a wide tree, files with many links, and a tree that's deeper than a path can name."""
 import os
 import subprocess
 import tempfile
@@ -26,6 +26,13 @@ def many_links():
     return "1  one mistake from exposed", 1
 
 
+def many_symbolic_links():
+    make_file("pay.csv")
+    for number in range(50_000):
+        os.symlink("pay.csv", f"{number}.csv")
+    return "1  one mistake from exposed", 1
+
+
 def deep():
     for _ in range(3_000):
         os.mkdir("inner")
@@ -35,7 +42,7 @@ def deep():
 
 
 os.umask(0o022)
-for build in [wide, many_links, deep]:
+for build in [wide, many_links, many_symbolic_links, deep]:
     # Unlike the working folder, /tmp has no closed folder above it to add to the counts.
     top = tempfile.mkdtemp(dir="/tmp")
     try:

@@ -55,7 +55,8 @@ def look_up(link, top):
     if os.path.commonpath([target, top]) == top:
         return "inside", None
     if kind := {stat.S_IFREG: "file", stat.S_IFDIR: "folder"}.get(stat.S_IFMT(found.st_mode)):
-        return kind, f"leads outside the tree, to {shlex.quote(target)}"
+        word = shlex.quote(target).replace("""'"'"'""", r"'\''")  # Python spells a quote otherwise.
+        return kind, f"leads outside the tree, to {word}"
     return "other kind", None
 
 
