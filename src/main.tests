@@ -70,6 +70,27 @@ test "a hard link is a route if it's in the tree, and makes the file unknown if 
   })
 }
 
+// A simulated file can't be mounted, but a second hard link shows the same inode and link count.
+test "a mounted file doesn't hide a link that's outside the tree" with scenarios {
+  with_tree(() => {
+    chmod("/srv/hr/comp", 0o750)
+    link("/srv/hr/comp/pay/2027.csv", "/srv/hr/comp/pay/b.csv")
+    write_file(
+      "/proc/self/mountinfo",
+      """
+        1 1 8:1 / / rw - ext4 /dev/sda1 rw
+        2 1 8:1 /srv/hr/comp/pay/2027.csv /srv/hr/comp/pay/b.csv rw - ext4 /dev/sda1 rw
+
+        """,
+    )
+    result = run_command("/srv/hr")
+    expect result.exit_code == 1 and result.stdout.contains("""
+        unknown  /srv/hr/comp/pay/2027.csv  (2 barriers)
+                 also /srv/hr/comp/pay/b.csv  (2 barriers)
+      """)
+  })
+}
+
 test "a route with one barrier names it, even if it's the file's own mode" with scenarios {
   with_tree(() => {
     chmod("/srv/www/index.html", 0o600)
