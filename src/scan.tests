@@ -130,3 +130,70 @@ test "no link leads out of the root of the file system" {
   file_details.make_symlink(each("/", "/here/hr"), "hr/pay/link")
   expect scan("/").gaps.is_empty()
 }
+
+// Each name is beside the way that Linux spells it in its list of mounts.
+table Spelling | name: Str    | listed: Str {
+  plain        | "a"          | "a"
+  longer       | "a.csv"      | "a.csv"
+  blanks       | "a b\tc\n"   | `a\040b\011c\012`
+  lookalike    | `a\040b`     | `a\134040b`
+  return_key   | "a\r"        | "a\r"
+  not_utf8     | "\u{10feff}" | "\u{10feff}"
+}
+
+type Spot = top | inner | outside
+type Few = Size where it < 3
+
+// A name for one of a few files. If it's a mount, it stands for a link that's outside the tree too.
+data DrawnName { file: Few, spot: Spot, spelling: Spelling, is_mount: Bool }
+
+fn DrawnName.folder(self) -> Str {
+  match @spot {
+    :top => "/here/t"
+    :inner => "/here/t/t"
+    :outside => "/here"
+  }
+}
+
+fn DrawnName.path(self) -> Text { "{@folder()}/{@spelling.name}" }
+
+test "a file is known just when it's sure that all of its links are in the tree" (
+  drawn: [DrawnName],
+  has_list: Bool,
+) {
+  io.make_folders("t/t")
+  var names = List<DrawnName>(), list = "1 1 8:1 / / rw - ext4 /dev/sda1 rw\n"
+  for name in drawn {
+    if names.any(other => other.path() == name.path()) { continue }
+    if names.first_where(other => other.file == name.file) is some(first) {
+      file_details.make_hard_link(system.any_path(first.path()), system.any_path(name.path()))
+    } else {
+      io.save(system.any_path(name.path()), "")
+    }
+
+    if name.is_mount {
+      list.add("2 1 8:1 /here/t/a {name.folder()}/{name.spelling.listed} rw - ext4 /dev/sda1 rw\n")
+    }
+
+    names.push(name)
+  }
+
+  if has_list {
+    Fs.files["/proc/self/mountinfo"] = system.raw_name_bytes(list)
+  } else {
+    _ = Fs.files.swap_remove("/proc/self/mountinfo")
+  }
+
+  found = scan("t")
+  paths = paths_of_files(found)
+  for name in names.filter(name => name.spot is not :outside) {
+    own = names.filter(other => other.file == name.file)
+    at = paths.find_where(routes => routes.has(name.path())) else panic("a route was lost")
+    expect found.tree.files[at].has_unseen_names
+      == if has_list {
+        own.any(other => other.is_mount or other.spot is :outside)
+      } else {
+        own.size > 1
+      }
+  }
+}
