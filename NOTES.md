@@ -6,9 +6,9 @@
 - **Which files are sensitive?** Every regular file in the tree, unless `--sensitive` picks some.
 - **What if no tighter mode is safe?** If the team itself depends on the bits for "others", a second
   barrier and the team's access conflict. The team's access wins, and the file is listed.
-- **Should a bind mount make a file unknown?** It doesn't. A file that's mounted at a second place in
-  the tree passes for a hard link, and can hide one that wasn't found, against rule 2. Telling them
-  apart would mean reading the system's list of mounts.
+- **Should every file be unknown if the list of mounts can't be read?** Only those with several names
+  are, as the ticket says. So a file from outside the tree that's mounted at just one place in it
+  would then pass for known, against rule 2. The other way, a survey without /proc could clear nothing.
 - **May the survey open a file to read its ACL?** It doesn't, so a file that the team reads by its
   own ACL can be listed as at risk though it could be closed.
 - **Should a busy tree exit with 3?** It does if any folder changes during the survey, even if only
@@ -36,7 +36,9 @@
 - "Everyone" is someone who owns nothing on the route and is in none of its groups. A group counts as
   closed however many people are in it.
 - A file is also unknown if it changed between the sightings of two of its names, or has more names
-  than links.
+  than links, not counting mounts.
+- A place counts as a mount if /proc/self/mountinfo has it before the walk or after it, even if a later
+  mount hides it. So a file that's mounted over its own name is unknown.
 - A folder in which anything is added, removed or renamed while the survey runs is listed as not
   surveyed, since a file may have been missed. The survey tells by the folder's change time, so it's
   only as exact as the disk's. If the top's path leads somewhere else as it starts, that's an error.

@@ -75,14 +75,16 @@ or planned for. With `--sensitive`, a link to a file is listed only if a pattern
 own path, which counts as that pattern's match.
 
 It doesn't see routes through mounts outside the tree or through network shares, or any access
-control other than modes and POSIX ACLs. If a single file is bind-mounted at a second place in the
-tree, that place passes for one of its hard links.
+control other than modes and POSIX ACLs. A place in the tree where a single file is mounted is a
+route, but never one of its links. If the system's list of mounts can't be read, a file with several
+names is unknown.
 
 ## How sure it is
 
 **Proved,** for each step from what the walk reported to the numbers and changes for the printer:
 - Two names are joined just when they have the same device and inode, and none is lost or made up.
-  A file has a known count just when it was the same at each sighting and all its links were met.
+  A file has a known count just when it was the same at each sighting and all its links were met,
+  not counting the names that are given as mounts. Without that list, it also has to have one name.
 - `--sensitive` keeps just the files that a pattern matched, with all their names, and hides nothing
   that wasn't surveyed, apart from links to files that no pattern matched. Which files and links a
   pattern matches is only tested.
@@ -103,8 +105,8 @@ groups they're in. The check is proved against the model of Linux's rules in src
 also proved that the team then reads the same files, and that a file's unread ACL can't make a safe
 change unsafe.
 
-**Enforced by the build:** it can't change a file, and only the lookup in /etc/group and /etc/passwd
-can read a file's contents.
+**Enforced by the build:** it can't change a file, and only the modules for /etc/group, /etc/passwd
+and the list of mounts can read a file's contents.
 
 **Tested against the kernel,** if the tests run as root and /tmp has ACLs, and skipped otherwise:
 - test/model.stet compares the model with Linux on 3,000 drawn trees, with ACLs and for root too.
@@ -121,8 +123,8 @@ made-up `id`.
 **Only tested:** reading the tree and its ACLs, noticing what can't be read (also on a failing disk)
 or changes during the survey, where symbolic links lead (test/links.py checks 600 drawn trees against
 the kernel), patterns, account names, that each step is given the right tree, team and patterns, and
-the printed report and script. Folders that are mounted twice are tried only with
-made-up metadata. The search for the plan is tested too: that it does as well as every change that
+the printed report and script. Finding which names are mounts is tested too, but only with
+made-up metadata and lists, as are folders that are mounted twice. The search for the plan is tested too: that it does as well as every change that
 passes the check would, that it protects a tree that's in the team's group, and that no shorter list
 does as well if there are no hard links. With hard links, the list is short but may not be the
 shortest.

@@ -5,5 +5,5 @@ limits src/main.stet
   // The folders above the surveyed one count too, up to the root.
   may read anything
   only src/scan may use system.any_path
-  // Nothing reads what's in a file, apart from the two lists of accounts.
-  only src/accounts may use Fs.read
+  // Nothing reads what's in a file, apart from the two lists of accounts and the list of mounts.
+  only src/accounts, src/mounts may use Fs.read

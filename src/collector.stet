@@ -132,58 +132,93 @@ pub fn Collector.add_file(edit self, folder: Size, text: Str, found: Metadata) {
   if version != @file_versions[at] { @files[at].has_unseen_names = true }
 }
 
+// Returns the name that each of these absolute paths has in a folder that was added, if any.
+pub fn Collector.names_at(self, paths: [Text]) -> Set<Name> {
+  var inner = Map<Name, Size>(), names = Set<Name>()
+  for at, folder in @folders {
+    if folder.parent is some(parent) { inner[Name { folder: parent, text: folder.name }] = at }
+  }
+
+  for path in paths {
+    if name_at(path, inner) is some(name) { names.add(name) }
+  }
+
+  names
+}
+
+// `inner` has the position of each folder but the root, which is the first.
+fn name_at(path: Str, inner: Map<Name, Size>) -> Name? {
+  steps = path.trim_prefix("/").split('/').list()
+  var folder: Size = 0
+  for text in steps[..steps.size - 1] { folder = try inner.get(Name { folder, text }) }
+  Name { folder, text: steps[steps.size - 1] }
+}
+
 // A link is a name in a folder. A folder that's mounted in two places shows each of its links
 // twice.
 spec fn is_same_link(a: Name, b: Name, folder_ids: [Identity]) -> Bool {
   a.text == b.text and folder_ids.get(a.folder) == folder_ids.get(b.folder)
 }
 
-spec fn link_count(names: [Name], folder_ids: [Identity]) -> Int {
-  claim result <= names.size
+// A name where a single file is mounted isn't one of that file's links.
+spec fn link_count(names: [Name], folder_ids: [Identity], mounted: Set<Name>) -> Int {
+  claim result <= names.count(name => not mounted.has(name))
 
   last = names.last() else return 0
   earlier = names[..names.size - 1]
-  is_repeat = any name in earlier { is_same_link(name, last, folder_ids) }
-  link_count(earlier, folder_ids) + if is_repeat { 0 } else { 1 }
+  is_repeat = any name in earlier {
+    not mounted.has(name) and is_same_link(name, last, folder_ids)
+  }
+
+  link_count(earlier, folder_ids, mounted) + if is_repeat or mounted.has(last) { 0 } else { 1 }
 }
 
-fn distinct_links(names: [Name], folder_ids: [Identity]) -> Size {
-  claim result == link_count(names, folder_ids)
+fn distinct_links(names: [Name], folder_ids: [Identity], mounted: Set<Name>) -> Size {
+  claim result == link_count(names, folder_ids, mounted)
 
-  if names.size == 1 { return 1 }
+  if names.size == 1 {
+    return if mounted.has(names[0]) { 0 } else { 1 }
+  }
+
   var links = Set<(Identity, Text)>()
   for at, name in names {
     invariant every each in names[..at] {
-      folder_ids.get(each.folder) is some(id) and links.has((id, each.text))
+      mounted.has(each) or (folder_ids.get(each.folder) is some(id) and links.has((id, each.text)))
     }
 
     invariant every link in links {
       any each in names[..at] {
-        folder_ids.get(each.folder) == link.0 and each.text == link.1
+        not mounted.has(each) and folder_ids.get(each.folder) == link.0 and each.text == link.1
       }
     }
 
-    links.add((folder_ids[name.folder], name.text))
+    if not mounted.has(name) { links.add((folder_ids[name.folder], name.text)) }
   }
 
   links.size
 }
 
-// `top` is the position of the folder that the survey was asked for.
-pub fn Collector.finish(take self, top: Size) -> Tree {
+// `top` is the position of the folder that the survey was asked for. `mounted` has the names where
+// something is mounted, and is none if that couldn't be found out.
+pub fn Collector.finish(take self, top: Size, mounted: Set<Name>?) -> Tree {
   claim are_joined(result.files, old @sightings)
 
   // A file is known just when it was the same at each sighting, and every link that it had was met.
+  // Without the list of mounts, several names can't be told to be several links.
   claim every seen in old @sightings {
     result.files[seen.file].has_unseen_names
       == not (has_one_version(old @sightings, seen.file, seen.version)
-        and link_count(result.files[seen.file].names, old @folder_ids) == seen.version.links)
+        and (mounted is not none or result.files[seen.file].names.size == 1)
+        and link_count(result.files[seen.file].names, old @folder_ids, mounted else Set())
+          == seen.version.links)
   }
 
-  // So whatever counts as a link, a file with fewer names than links is never known.
+  // So whatever counts as a link, a file with fewer names than links is never known, and no mount
+  // can make up the number.
   claim every seen in old @sightings {
     result.files[seen.file].has_unseen_names
-      or result.files[seen.file].names.size >= seen.version.links
+      or result.files[seen.file].names.count(name => not (mounted else Set()).has(name))
+        >= seen.version.links
   }
 
   // A folder is as it was added, and is in scope unless it's above the top or was met twice.
@@ -209,9 +244,11 @@ pub fn Collector.finish(take self, top: Size) -> Tree {
     folder.is_in_scope = at >= top and mounts.get(@folder_ids[at]) == 1
   }
 
+  mounted_names = mounted else Set()
   var files = take @files
   for at, edit file in files {
-    if distinct_links(file.names, @folder_ids) != @file_versions[at].links {
+    if (mounted is none and file.names.size > 1)
+        or distinct_links(file.names, @folder_ids, mounted_names) != @file_versions[at].links {
       file.has_unseen_names = true
     }
   }

@@ -12,6 +12,7 @@ fn with_tree(scene: fn()) {
     ("/srv/hr/comp/pay/2027.csv", ""),
     ("/srv/www/index.html", ""),
     ("/etc/group", "comp:x:50:\n"),
+    ("/proc/self/mountinfo", "1 1 8:1 / / rw - ext4 /dev/sda1 rw\n"),
   ]
   scenarios.run(main, autostart: false, files: files, () => {
     chmod("/srv/hr", 0o750)

@@ -1,4 +1,4 @@
-// Reads the modes of a tree, and of the folders above it. It opens no file.
+// Reads the modes of a tree, and of the folders above it. It opens no file in it.
 import file_details
 import file_trees { WalkAction, WalkEntry }
 import io
@@ -6,6 +6,7 @@ import system
 import unix { FileInfo, Metadata }
 import ./acl
 import ./collector { Collector }
+import ./mounts
 import ./permissions { Grant }
 import ./quoting { quoted }
 import ./tree { Name, Stamp, Tree, stamp_of }
@@ -42,6 +43,7 @@ pub fn scan(path: Path) -> Scan {
   parent = add_folders_above(edit collector, real_path)
   (_, name) = real_path.cut_last('/')
   found = file_details.metadata_of(folder)
+  first_points = mounts.read_points()
 
   // Each lookup so far went its own way, so make sure that they were all about this one folder.
   if not folder_at(system.any_path(real_path)).is_same_file(found) { fail io.error(path, :changed) }
@@ -56,8 +58,15 @@ pub fn scan(path: Path) -> Scan {
     }
   })
 
+  // A mount changes no stamp, so count those from both before the walk and after it.
+  mounted = match (first_points, mounts.read_points()) {
+    (some(before), some(after)) => some(collector.names_at(before + after))
+    else => none
+  }
+
+  tree = collector.finish(top, mounted)
+
   // A file that was moved may have slipped past the walk, but its folder's stamp shows the move.
-  tree = collector.finish(top)
   latest = folder_stamps(folder)
   for at in top..tree.folders.size {
     if not latest.has(tree.folders[at].stamp) {

@@ -1,9 +1,12 @@
 import system { FakeDisk }
 import unix { Entry, FileControl, FileInfo }
 
+const root_mount = "1 1 8:1 / / rw - ext4 /dev/sda1 rw\n"
+
 fn disk_with(paths: [Str]) -> FakeDisk {
   var disk = FakeDisk.new()
   for path in paths { disk.files[path] = [] }
+  disk.files["/proc/self/mountinfo"] = copy root_mount.bytes
   disk
 }
 
@@ -111,10 +114,14 @@ test "a top whose listing fails is an error, and not an empty tree" {
 
 test "whatever fails, a scan that reports no gap has read the whole tree" {
   file_details.make_hard_link("hr/pay/a/one", "hr/pay/b/again")
-  whole = scan("hr/pay")
+  whole = scan("hr/pay").tree
+  var without_mounts = copy whole
+  without_mounts.files[0].has_unseen_names = true
   simulate(() => {
     found = scan("hr/pay") catch _ { return }
-    expect found.tree == whole.tree or not found.gaps.is_empty()
+    has_mounts = Fs.read.calls.last_items(2).all(call => call.result is some(:ok(_)))
+    expect found.tree == (if has_mounts { whole } else { without_mounts })
+      or not found.gaps.is_empty()
   })
 }
 
@@ -129,6 +136,15 @@ test "whatever fails, a link out of the tree leaves a gap" {
 test "no link leads out of the root of the file system" {
   file_details.make_symlink(each("/", "/here/hr"), "hr/pay/link")
   expect scan("/").gaps.is_empty()
+}
+
+test "a mount that comes or goes during the walk isn't taken for a link" {
+  file_details.make_hard_link("hr/pay/a/one", "hr/pay/b/again")
+  mounted = root_mount + "2 1 8:1 /one /here/hr/pay/b/again rw - ext4 /dev/sda1 rw\n"
+  (before, after): (Str, Str) = each((root_mount, mounted), (mounted, root_mount))
+  Fs.read.answer_next(:ok(copy before.bytes))
+  Fs.read.answer_next(:ok(copy after.bytes))
+  expect scan("hr/pay").tree.files.map(file => file.has_unseen_names) == [true, false, false]
 }
 
 // Each name is beside the way that Linux spells it in its list of mounts.
@@ -162,7 +178,7 @@ test "a file is known just when it's sure that all of its links are in the tree"
   has_list: Bool,
 ) {
   io.make_folders("t/t")
-  var names = List<DrawnName>(), list = "1 1 8:1 / / rw - ext4 /dev/sda1 rw\n"
+  var names = List<DrawnName>(), list = Text(root_mount)
   for name in drawn {
     if names.any(other => other.path() == name.path()) { continue }
     if names.first_where(other => other.file == name.file) is some(first) {
