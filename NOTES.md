@@ -1,18 +1,9 @@
 # Notes
 
 ## Open questions about the spec
-- **Who is the team?** The spec doesn't say, and a wrong guess would lock people out. So there's no
-  plan until `--team` or `--member` names the team.
-- **Which files are sensitive?** Every regular file in the tree, unless `--sensitive` picks some.
-- **What if no tighter mode is safe?** If the team itself depends on the bits for "others", a second
-  barrier and the team's access conflict. The team's access wins, and the file is listed.
 - **Should every file be unknown if the list of mounts can't be read?** Only those with several names
   are, as the ticket says. So a file from outside the tree that's mounted at just one place in it
   would then pass for known, against rule 2. The other way, a survey without /proc could clear nothing.
-- **May the survey open a file to read its ACL?** It doesn't, so a file that the team reads by its
-  own ACL can be listed as at risk though it could be closed.
-- **Should a busy tree exit with 3?** It does if any folder changes during the survey, even if only
-  by a temporary file. Ignoring that would let a moved salary file go unnoticed.
 
 ## Rules that must always hold
 1. A file is never shown as safer than its weakest route, and a folder that anyone can enter is
@@ -26,6 +17,12 @@
 8. The script changes only what was surveyed, and only as its plan shows, or else tells me.
 
 ## Other rules
+- There's no plan until `--team` or `--member` names the team, since a guess could lock people out.
+- Every regular file in the tree is sensitive, unless `--sensitive` picks some.
+- If the team itself depends on the bits for "others", its access beats a second barrier, and the
+  file is listed as at risk.
+- No file is opened for its ACL. So one that the team reads by its own ACL can be listed as at risk
+  though it could be closed.
 - Only regular files are surveyed. A symbolic link isn't a route, and the walk follows none unless
   it's on the way to the top. The survey enters other disks that are mounted in the tree.
 - A link that leads into the tree, to nothing, round a loop, or to a device, a pipe or a socket isn't
@@ -40,8 +37,9 @@
 - A place counts as a mount if /proc/self/mountinfo has it before the walk or after it, even if a later
   mount hides it. So a file that's mounted over its own name is unknown.
 - A folder in which anything is added, removed or renamed while the survey runs is listed as not
-  surveyed, since a file may have been missed. The survey tells by the folder's change time, so it's
-  only as exact as the disk's. If the top's path leads somewhere else as it starts, that's an error.
+  surveyed, since a file may have been missed. So a busy tree exits with 3, even for a temporary file.
+  The survey tells by the folder's change time, so it's only as exact as the disk's. If the top's path
+  leads somewhere else as it starts, that's an error.
 - An unknown file's found routes are still shown, ranked and planned for. The plan also closes the
   file itself if that's safe, as no other barrier is sure to be on its unseen routes.
 - A file that's already exposed isn't counted in any folder's ranking.

@@ -67,7 +67,7 @@ Its check can't see:
 
 It exits with 0 if every sensitive file has two barriers now, 1 if any has fewer or an unknown
 number, 2 for an error, and 3 if anything is listed under "Not surveyed". Run it as someone who can
-list every folder. A million files take about 4 seconds and 330 MB.
+list every folder. A million files take about 4 seconds and 370 MB.
 
 That list has what couldn't be read or changed meanwhile, and each symbolic link that finally leads
 to a regular file or a folder outside the tree, or can't be looked up. A link's target isn't surveyed
