@@ -137,13 +137,7 @@ fn mark(edit flags: [Bool], positions: [Size]) {
     flag == ((old flags)[at] or any each in positions { each == at })
   }
 
-  for done, position in positions {
-    invariant every at, flag in flags {
-      flag == ((old flags)[at] or any each in positions[..done] { each == at })
-    }
-
-    flags[position] = true
-  }
+  for position in positions { flags[position] = true }
 }
 
 // `prefix` is a folder's path from the top, with a slash after each name.
