@@ -51,8 +51,8 @@ It also skips a setgid item unless it's run by root or by someone in the item's 
 would clear that bit too. Mind that if you type the report's plain `chmod` commands yourself.
 
 Its check can't see:
-- a changed ACL, or a swap in the last instant before the `chmod`. That only ever clears bits for
-  others, so it can't open anything.
+- a changed ACL.
+- a swap in the last instant before the `chmod`. That could close the wrong item, but not open it.
 - changes to other items, such as a new file or hard link, or a new group or mode on a folder further
   up. Survey again afterwards.
 - a new item that was given a removed one's inode number, if the disk or `stat` reports no birth
@@ -115,16 +115,16 @@ and the list of mounts can read a file's contents.
 - test/stale.py moves, links, remakes and relabels things in 250 trees after their survey, and checks
   just what the script then changes, names and exits with.
 
-None changes to another user. The first two give the files the test's own ids where the person's would be,
-and ask access(2) with no capabilities. So someone in several groups is tried as one group with
-several ACL entries. An owner who runs the script is played by root with no capabilities and a
+None changes to another user. The first two give the files the test's own ids where the person's
+would be, and ask access(2) with no capabilities. So someone in several groups is tried as one group
+with several ACL entries. An owner who runs the script is played by root with no capabilities and a
 made-up `id`.
 
 **Only tested:** reading the tree and its ACLs, noticing what can't be read (also on a failing disk)
-or changes during the survey, where symbolic links lead (test/links.py checks 600 drawn trees against
-the kernel), patterns, account names, that each step is given the right tree, team and patterns, and
-the printed report and script. Finding which names are mounts is tested too, but only with
-made-up metadata and lists, as are folders that are mounted twice. The search for the plan is tested too: that it does as well as every change that
-passes the check would, that it protects a tree that's in the team's group, and that no shorter list
-does as well if there are no hard links. With hard links, the list is short but may not be the
-shortest.
+or changes during the survey, where symbolic links lead (test/links.py checks 600 drawn trees
+against the kernel), patterns, account names, that each step is given the right tree, team and
+patterns, and the printed report and script. Finding which names are mounts is tested too, but only
+with made-up metadata and lists, as are folders that are mounted twice. The search for the plan is
+tested too: that it does as well as every change that passes the check would, that it protects a
+tree that's in the team's group, and that no shorter list does as well if there are no hard links.
+With hard links, the list is short but may not be the shortest.
