@@ -76,15 +76,14 @@ own path, which counts as that pattern's match.
 
 It doesn't see routes through mounts outside the tree or through network shares, or any access
 control other than modes and POSIX ACLs. A place in the tree where a single file is mounted is a
-route, but never one of its links. If the system's list of mounts can't be read, a file with several
-names is unknown.
+route, but never one of its links. If the system's list of mounts can't be read, every file is unknown.
 
 ## How sure it is
 
 **Proved,** for each step from what the walk reported to the numbers and changes for the printer:
 - Two names are joined just when they have the same device and inode, and none is lost or made up.
   A file has a known count just when it was the same at each sighting and all its links were met,
-  not counting the names that are given as mounts. Without that list, it also has to have one name.
+  not counting the names that are given as mounts. Without that list, no file has one.
 - `--sensitive` keeps just the files that a pattern matched, with all their names, and hides nothing
   that wasn't surveyed, apart from links to files that no pattern matched. Which files and links a
   pattern matches is only tested.

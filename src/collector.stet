@@ -204,11 +204,11 @@ pub fn Collector.finish(take self, top: Size, mounted: Set<Name>?) -> Tree {
   claim are_joined(result.files, old @sightings)
 
   // A file is known just when it was the same at each sighting, and every link that it had was met.
-  // Without the list of mounts, several names can't be told to be several links.
+  // Without the list of mounts, no name can be told to be a link.
   claim every seen in old @sightings {
     result.files[seen.file].has_unseen_names
       == not (has_one_version(old @sightings, seen.file, seen.version)
-        and (mounted is not none or result.files[seen.file].names.size == 1)
+        and mounted is not none
         and link_count(result.files[seen.file].names, old @folder_ids, mounted else Set())
           == seen.version.links)
   }
@@ -247,7 +247,7 @@ pub fn Collector.finish(take self, top: Size, mounted: Set<Name>?) -> Tree {
   mounted_names = mounted else Set()
   var files = take @files
   for at, edit file in files {
-    if (mounted is none and file.names.size > 1)
+    if mounted is none
         or distinct_links(file.names, @folder_ids, mounted_names) != @file_versions[at].links {
       file.has_unseen_names = true
     }

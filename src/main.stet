@@ -53,7 +53,7 @@ fn output(options: Options, team: [Member], found: Scan, counts: [Protection]) -
   proposed = plan.propose(found.tree, team)
   if options.script { return report.script(found, proposed, options.team_name()) }
   report.survey(found, counts, detail)
-    + report.proposal(found.tree, proposed, options.team_name(), detail)
+    + report.proposal(found, proposed, options.team_name(), detail)
 }
 
 fn run(options: Options) -> Outcome {

@@ -92,6 +92,24 @@ test "a mounted file doesn't hide a link that's outside the tree" with scenarios
   })
 }
 
+test "without the list of mounts, every file is unknown, and the report says why" with scenarios {
+  cause = "as the list of mounts in /proc/self/mountinfo couldn't be read"
+  with_tree(() => {
+    chmod("/srv/hr/comp", 0o750)
+    chmod("/proc/self/mountinfo", 0o000)
+    result = run_command("/srv/hr --team comp --sensitive *.csv")
+    expect result.exit_code == 1 and result.stdout.contains("""
+              0  behind two or more barriers
+              2  with unknown protection
+
+      Files with unknown protection, {cause}:
+      """)
+    expect not result.stdout.contains("links")
+    expect run_command("/srv/hr --team comp --script").stdout
+      .contains("\n# Every file is unknown, {cause}.\n")
+  })
+}
+
 test "a route with one barrier names it, even if it's the file's own mode" with scenarios {
   with_tree(() => {
     chmod("/srv/www/index.html", 0o600)
@@ -188,6 +206,7 @@ test "links that lead out of the tree are listed, and leave no all-clear" with s
 
     """
   scenarios.run(main, autostart: false, () => {
+    write_file("/proc/self/mountinfo", "1 1 8:1 / / rw - ext4 /dev/sda1 rw\n")
     write_file("/srv/hr/comp/own.csv", "")
     write_file("/srv/old pay/2027.csv", "")
     write_file("/bin/python3", "")

@@ -14,19 +14,21 @@ pub fn survey(found: Scan, protections: [Protection], detail: Detail) -> Text {
   heading(found)
     + tally(protections)
     + gap_list(found, detail)
-    + file_lists(found.tree, protections, detail)
+    + file_lists(found, protections, detail)
     + risk_list(found, detail)
 }
+
+const no_mount_list = "the list of mounts in /proc/self/mountinfo couldn't be read"
 
 pub const no_team_hint = "\nFor a plan of tighter modes, name the team with --team or --member.\n"
 
 // The list of changes is never cut short, since a part of it would pass for the whole.
-pub fn proposal(tree: Tree, plan: Plan, team_name: Str, detail: Detail) -> Text {
+pub fn proposal(found: Scan, plan: Plan, team_name: Str, detail: Detail) -> Text {
   var out = "\nPlan that keeps the access of {team_name}:\n"
-  changes = commands(tree, plan, plain_command)
+  changes = commands(found.tree, plan, plain_command)
   for command in changes { out.add("  {command}\n") }
   if changes.is_empty() { out.add("  no changes\n") }
-  out + "{outlook(plan)}\n" + leftover_list(plan, detail)
+  out + "{outlook(plan)}\n" + leftover_list(found, plan, detail)
 }
 
 const checked_chmod: Str = embed "checked_chmod.bash"
@@ -40,6 +42,7 @@ pub fn script(found: Scan, plan: Plan, team_name: Str) -> Text {
     "# {outlook(plan)}",
   ]
   if not found.gaps.is_empty() { lines.push("# Part of the tree wasn't surveyed.") }
+  if not found.has_mount_list { lines.push("# Every file is unknown, as {no_mount_list}.") }
   lines.push(checked_chmod)
   lines.append(commands(found.tree, plan, checked_command))
   lines.push("exit $status\n")
@@ -86,7 +89,7 @@ fn outlook(plan: Plan) -> Text {
   "That leaves {protected} of {sensitive_files(total)} behind two or more barriers."
 }
 
-fn leftover_list(plan: Plan, detail: Detail) -> Text {
+fn leftover_list(found: Scan, plan: Plan, detail: Detail) -> Text {
   barriers = folder_barriers(plan.after)
   weakest_first = plan.leftovers.sorted_by(left => left.protection.found())
   var out = section("Still at risk after the plan", weakest_first, detail, left => {
@@ -98,7 +101,7 @@ fn leftover_list(plan: Plan, detail: Detail) -> Text {
     out.add("Give those files and their folders to its group, and run this again.\n")
   }
 
-  if plan.leftovers.any(left => left.protection is :unknown(_)) {
+  if found.has_mount_list and plan.leftovers.any(left => left.protection is :unknown(_)) {
     out.add("To find a file's other links, run: find MOUNT_POINT -xdev -samefile FILE\n")
   }
 
@@ -161,7 +164,8 @@ fn risk_list(found: Scan, detail: Detail) -> Text {
   })
 }
 
-fn file_lists(tree: Tree, protections: [Protection], detail: Detail) -> Text {
+fn file_lists(found: Scan, protections: [Protection], detail: Detail) -> Text {
+  tree = found.tree
   barriers = folder_barriers(tree)
   var weak = List<Size>(), unknown = List<Size>(), safe = List<Size>()
   for at, each in protections {
@@ -174,9 +178,15 @@ fn file_lists(tree: Tree, protections: [Protection], detail: Detail) -> Text {
     }
   }
 
-  lists: List<(Str, List<Size>)> = [
+  cause = if found.has_mount_list {
+    "not all of their hard links were found"
+  } else {
+    no_mount_list
+  }
+
+  lists: List<(Text, List<Size>)> = [
     ("Files with fewer than two barriers", weak),
-    ("Files with unknown protection, as not all of their hard links were found", unknown),
+    ("Files with unknown protection, as {cause}", unknown),
     ("Files with two or more barriers", safe),
   ]
   var out = ""

@@ -33,7 +33,7 @@ pub Reason is Shown {
 }
 
 // `top` is the position of the folder that was asked for. Those before it are the ones above it.
-pub data Scan { tree: Tree, top: Size, gaps: List<Gap> }
+pub data Scan { tree: Tree, top: Size, gaps: List<Gap>, has_mount_list: Bool }
 
 pub fn scan(path: Path) -> Scan {
   // A symbolic link on the way isn't a route of its own, so go by where the folder really is.
@@ -74,7 +74,7 @@ pub fn scan(path: Path) -> Scan {
     }
   }
 
-  Scan { tree, top, gaps }
+  Scan { tree, top, gaps, has_mount_list: mounted is not none }
 }
 
 // Returns the stamps of `top` and of the folders below it, apart from any that can't be examined.

@@ -116,10 +116,11 @@ test "whatever fails, a scan that reports no gap has read the whole tree" {
   file_details.make_hard_link("hr/pay/a/one", "hr/pay/b/again")
   whole = scan("hr/pay").tree
   var without_mounts = copy whole
-  without_mounts.files[0].has_unseen_names = true
+  for edit file in without_mounts.files { file.has_unseen_names = true }
   simulate(() => {
     found = scan("hr/pay") catch _ { return }
     has_mounts = Fs.read.calls.last_items(2).all(call => call.result is some(:ok(_)))
+    expect found.has_mount_list == has_mounts
     expect found.tree == (if has_mounts { whole } else { without_mounts })
       or not found.gaps.is_empty()
   })
@@ -206,10 +207,6 @@ test "a file is known just when it's sure that all of its links are in the tree"
     own = names.filter(other => other.file == name.file)
     at = paths.find_where(routes => routes.has(name.path())) else panic("a route was lost")
     expect found.tree.files[at].has_unseen_names
-      == if has_list {
-        own.any(other => other.is_mount or other.spot is :outside)
-      } else {
-        own.size > 1
-      }
+      == (not has_list or own.any(other => other.is_mount or other.spot is :outside))
   }
 }

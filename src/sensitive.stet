@@ -66,12 +66,13 @@ pub fn keep_sensitive(take found: Scan, patterns: [Text]) -> Scan {
   if patterns.is_empty() { return found }
 
   picks = picks_of(found, patterns)
-  Scan { tree, top, gaps } = take found
+  Scan { tree, top, gaps, has_mount_list } = take found
   Tree { folders, files } = take tree
   Scan {
     tree: Tree { folders, files: kept(files, picks.files) },
     top,
     gaps: kept(gaps, picks.gaps),
+    has_mount_list,
   }
 }
 

@@ -64,7 +64,7 @@ fn drawn_scan(drawn_folders: [(u8, Word)], drawn_files: [DrawnNames]) -> Scan {
     }),
   })
 
-  Scan { tree: Tree { folders, files }, top: 2, gaps: [] }
+  Scan { tree: Tree { folders, files }, top: 2, gaps: [], has_mount_list: true }
 }
 
 fn model_picks(tree: Tree, pattern: DrawnPattern, each: File) -> Bool {
