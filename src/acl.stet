@@ -3,6 +3,7 @@
 import ./permissions { Grant, Holder }
 
 pub const attribute_name = "system.posix_acl_access"
+pub const default_attribute_name = "system.posix_acl_default"
 
 const version = 2
 const header_size = 4

@@ -1,7 +1,7 @@
 // Builds a Tree from what a walk finds, and joins the names that belong to one file.
 import system
 import unix { Metadata }
-import ./permissions { Grant, Permissions }
+import ./permissions { AclSearch, Grant, Permissions }
 import ./tree { File, Folder, Name, Stamp, Tree, stamp_of }
 
 data Identity { device: Int, inode: Int }
@@ -72,8 +72,8 @@ fn identity_of(found: Metadata) -> Identity {
   Identity { device: found.device, inode: found.inode }
 }
 
-fn permissions_of(found: Metadata) -> Permissions {
-  Permissions { mode: u16(found.mode), user: u32(found.user), group: u32(found.group) }
+fn permissions_of(found: Metadata, acl_search: AclSearch) -> Permissions {
+  Permissions { mode: u16(found.mode), user: u32(found.user), group: u32(found.group), acl_search }
 }
 
 // Returns the new folder's position, for adding what's in it.
@@ -83,6 +83,7 @@ pub fn Collector.add_folder(
   name: Str,
   found: Metadata,
   acl: [Grant] = [],
+  acl_search: AclSearch = :unknown,
 ) -> Size {
   claim result == (old @folders).size and (old @folders).is_prefix_of(@folders)
   claim @folder_ids == (old @folder_ids) + [Identity { device: found.device, inode: found.inode }]
@@ -93,16 +94,23 @@ pub fn Collector.add_folder(
     and @folders[result].permissions.user == found.user
     and @folders[result].permissions.group == found.group
     and @folders[result].permissions.acl == acl
+    and @folders[result].permissions.acl_search == acl_search
     and @folders[result].stamp
       == Stamp { device: found.device, inode: found.inode, changed: found.changed }
 
-  permissions = Permissions { ..permissions_of(found), acl }
+  permissions = Permissions { ..permissions_of(found, acl_search), acl }
   @folders.push(Folder { name, parent, permissions, stamp: stamp_of(found) })
   @folder_ids.push(identity_of(found))
   @folders.size - 1
 }
 
-pub fn Collector.add_file(edit self, folder: Size, text: Str, found: Metadata) {
+pub fn Collector.add_file(
+  edit self,
+  folder: Size,
+  text: Str,
+  found: Metadata,
+  acl_search: AclSearch = :unknown,
+) {
   claim @sightings.size == (old @sightings).size + 1 and (old @sightings).is_prefix_of(@sightings)
   claim @sightings.last() is some(seen)
     and seen.name.folder == folder
@@ -112,11 +120,12 @@ pub fn Collector.add_file(edit self, folder: Size, text: Str, found: Metadata) {
     and seen.permissions.mode == found.mode
     and seen.permissions.user == found.user
     and seen.permissions.group == found.group
+    and seen.permissions.acl_search == acl_search
 
   name = Name { folder, text }
   version = Version { links: found.links, changed: found.changed }
   identity = identity_of(found)
-  permissions = permissions_of(found)
+  permissions = permissions_of(found, acl_search)
   at = @file_positions.get_or_insert(identity, @files.size)
   @sightings =
     proof_only(@sightings + [Sighting { name, identity, version, permissions, file: at }])

@@ -7,10 +7,20 @@ pub type Holder = user(u32) | group(u32)
 // `rights` has the three bits of a mode's digit.
 pub data Grant { holder: Holder, rights: u16 }
 
+// Whether an item has any ACL. That includes a file's, and a folder's default one, whose entries
+// are never read. It's unknown if the survey didn't look, or couldn't.
+pub type AclSearch = absent | present | unknown
+
 // `acl` has a POSIX ACL's entries for named users, the owning group and named groups. The mode has
 // the other three: the owner's, the mask in its middle digit, and the one for others. So an ACL
 // makes no difference to strangers, but it can let the team in.
-pub data Permissions { mode: Mode, user: u32, group: u32, acl: List<Grant> = [] }
+pub data Permissions {
+  mode: Mode,
+  user: u32,
+  group: u32,
+  acl: List<Grant> = [],
+  acl_search: AclSearch = :unknown,
+}
 
 // One of the three bits that a mode has for each class of people. To execute a folder is to enter
 // it.

@@ -1,4 +1,4 @@
-// Reads the modes of a tree, and of the folders above it. It opens no file in it.
+// Reads the modes of a tree, and of the folders above it. It reads no file in it.
 import file_details
 import file_trees { WalkAction, WalkEntry }
 import io
@@ -7,7 +7,7 @@ import unix { FileInfo, Metadata }
 import ./acl
 import ./collector { Collector }
 import ./mounts
-import ./permissions { Grant }
+import ./permissions { AclSearch, Grant }
 import ./quoting { quoted }
 import ./tree { Name, Stamp, Tree, stamp_of }
 
@@ -35,7 +35,10 @@ pub Reason is Shown {
 // `top` is the position of the folder that was asked for. Those before it are the ones above it.
 pub data Scan { tree: Tree, top: Size, gaps: List<Gap>, has_mount_list: Bool }
 
-pub fn scan(path: Path) -> Scan {
+// Only a plan that may regroup needs `seeks_acls`. Without it, no file in the tree is opened.
+pub fn scan(path: Path, seeks_acls: Bool = false) -> Scan {
+  claim if not seeks_acls { search_file never called }
+
   // A symbolic link on the way isn't a route of its own, so go by where the folder really is.
   real_path = real_path_of(path)
   folder = io.Folder.open_to_read(path)
@@ -48,11 +51,12 @@ pub fn scan(path: Path) -> Scan {
   // Each lookup so far went its own way, so make sure that they were all about this one folder.
   if not folder_at(system.any_path(real_path)).is_same_file(found) { fail io.error(path, :changed) }
   grants = read_acl(folder.handle, found.group) catch reason { fail io.error(path, reason) }
-  top = collector.add_folder(parent, name else "", found, grants)
+  acl_search: AclSearch = if seeks_acls { search_folder(folder.handle, grants) } else { :unknown }
+  top = collector.add_folder(parent, name else "", found, grants, acl_search)
 
   var gaps = List<Gap>(), route: List<Size> = [top]
   file_trees.walk_in(folder, entry => {
-    visit(edit collector, edit gaps, edit route, real_path, entry) catch e {
+    visit(edit collector, edit gaps, edit route, real_path, seeks_acls, entry) catch e {
       gaps.push(Gap { path: path_of(entry, real_path), reason: :failed(e.reason) })
       :skip
     }
@@ -118,6 +122,7 @@ fn visit(
   edit gaps: List<Gap>,
   edit route: List<Size>,
   top_path: Str,
+  seeks_acls: Bool,
   entry: WalkEntry,
 ) -> WalkAction {
   listed_kind = match entry.event {
@@ -141,9 +146,18 @@ fn visit(
         fail file_trees.error_at(entry, reason)
       }
 
-      route.push(collector.add_folder(parent, name, found, grants))
+      acl_search: AclSearch = if seeks_acls {
+        search_folder(opened.handle, grants)
+      } else {
+        :unknown
+      }
+
+      route.push(collector.add_folder(parent, name, found, grants, acl_search))
     }
-    :file => collector.add_file(parent, name, found)
+    :file => {
+      acl_search: AclSearch = if seeks_acls { search_file(entry, found) } else { :unknown }
+      collector.add_file(parent, name, found, acl_search)
+    }
     // Following a symbolic link takes the same permissions as its target's own route, so it only
     // matters if that route isn't surveyed.
     :link => {
@@ -197,5 +211,31 @@ fn read_acl(folder: system.OpenFile, owning_group: Int) -> List<Grant> {
     :ok(stored) => acl.parse(stored, u32(owning_group)) else fail system.FsError.invalid
     :failed(:missing | :unsupported) => []
     :failed(reason) => fail reason
+  }
+}
+
+fn search_folder(folder: system.OpenFile, grants: [Grant]) -> AclSearch {
+  if grants.is_empty() { search(folder, acl.default_attribute_name) } else { :present }
+}
+
+// `found` is what the walk met. If the name now has something else, its ACL says nothing of that.
+fn search_file(entry: WalkEntry, found: Metadata) -> AclSearch {
+  // A file that others can't read is a barrier already, so no plan needs to know.
+  if (found.mode & 0o004) == 0 { return :unknown }
+
+  {
+    opened = file_trees.open_entry(entry) else return :unknown
+    is_same = stamp_of(file_details.metadata_of(opened)) == stamp_of(found)
+    if is_same { search(opened.handle, acl.attribute_name) } else { :unknown }
+  } catch _ {
+    :unknown
+  }
+}
+
+fn search(item: system.OpenFile, attribute_name: Str) -> AclSearch {
+  match FileInfo.get_attribute(item, attribute_name) {
+    :ok(_) => :present
+    :failed(:missing | :unsupported) => :absent
+    :failed(_) => :unknown
   }
 }

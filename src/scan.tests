@@ -83,6 +83,34 @@ test "a folder whose ACL can't be read is a gap" {
   expect scan("hr/pay").gaps.map(gap => gap.path) == ["/here/hr/pay/a"]
 }
 
+test "a file's ACL is only looked for on request" {
+  expect scan("hr/pay/a").tree.files[0].permissions.acl_search is :unknown
+  expect FileInfo.get_attribute.calls.size == 1  // That's for the folder.
+}
+
+test "tells whether a folder has a default ACL, and whether a file has an ACL" {
+  (answer, expected): (FileInfo.get_attribute, AclSearch) = each(
+    (:ok([2, 0, 0, 0]), :present),
+    (:failed(:missing), :absent),
+    (:failed(:unsupported), :absent),
+    (:failed(:other), :unknown),
+  )
+  FileInfo.get_attribute.answer_next(:failed(:missing))
+  for _ in 0..2 { FileInfo.get_attribute.answer_next(answer) }
+  found = scan("hr/pay/a", seeks_acls: true)
+  expect FileInfo.get_attribute.calls.map(call => Text(call.args.name))
+    == ["system.posix_acl_access", "system.posix_acl_default", "system.posix_acl_access"]
+  expect found.tree.folders[found.top].permissions.acl_search == expected
+  expect found.tree.files[0].permissions.acl_search == expected and found.gaps.is_empty()
+}
+
+test "a file that can't be opened may have an ACL, and is no gap" {
+  file_details.chmod("hr/pay/three", 0o044)
+  found = scan("hr/pay", seeks_acls: true)
+  expect found.gaps.is_empty()
+  expect found.tree.files.map(file => file.permissions.acl_search) == [:absent, :absent, :unknown]
+}
+
 test "a folder whose listing fails is a gap" {
   FileInfo.read_folder.answer_next(:ok([Entry { name: "a", kind: :folder }]))
 

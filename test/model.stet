@@ -38,7 +38,7 @@ fn has_right(digit: u16, right: Right) -> Bool {
 fn model_allows(permissions: Permissions, person: Person, right: Right) -> Bool {
   claim result == allows(permissions, person, right)
 
-  Permissions { mode, user, group, acl } = permissions
+  Permissions { mode, user, group, acl, acl_search: _ } = permissions
   if person.user == 0 { return true }
   if person.user == user { return has_right(mode / 64, right) }
 
