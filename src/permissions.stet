@@ -58,3 +58,18 @@ pub fn Permissions.closed_file(self) -> Permissions {
 
   if (@mode & 0o111) == 0o001 { Permissions { ..self, mode: @mode & 0o7771 } } else { @closed() }
 }
+
+pub fn Permissions.group_bits(self) -> u16 { @mode / 8 % 8 }
+
+pub fn Permissions.others_bits(self) -> u16 { @mode % 8 }
+
+// The item goes to this group, which gets the bits that others had, and others lose theirs.
+pub fn Permissions.regrouped(self, group: u32) -> Permissions {
+  claim result.mode / 64 == @mode / 64 and result.mode / 8 % 8 == @mode % 8 and result.mode % 8 == 0
+  claim result.user == @user and result.group == group and result.acl == @acl
+
+  Permissions { ..self, mode: @mode / 64 * 64 + @others_bits() * 8, group }
+}
+
+expect Permissions { mode: 0o1775, user: 1, group: 2 }.regrouped(3)
+  == Permissions { mode: 0o1750, user: 1, group: 3 }

@@ -1,20 +1,24 @@
 // Small trees for the tests, both written by hand and generated.
 import system
-import ./permissions { Grant, Holder, Mode, Permissions }
+import ./permissions { AclSearch, Grant, Holder, Mode, Permissions }
 import ./team { Member }
 import ./tree { File, Folder, Name, Stamp, Tree }
 
 const stamp = Stamp { device: 1, inode: 1, changed: system.FileTime.from_seconds(0) }
 
+fn without_acl(mode: Mode, user: u32, group: u32) -> Permissions {
+  Permissions { mode, user, group, acl_search: :absent }
+}
+
 pub fn folder(parent: Size?, mode: Mode, user: u32 = 0, group: u32 = 0) -> Folder {
-  Folder { name: "folder", parent, permissions: Permissions { mode, user, group }, stamp }
+  Folder { name: "folder", parent, permissions: without_acl(mode, user, group), stamp }
 }
 
 // A file with one name in each of these folders.
 pub fn file(folders: [Size], mode: Mode, user: u32 = 0, group: u32 = 0) -> File {
   File {
     names: folders.map(at => Name { folder: at, text: "file" }),
-    permissions: Permissions { mode, user, group },
+    permissions: without_acl(mode, user, group),
     stamp,
   }
 }
@@ -44,7 +48,8 @@ pub fn drawn_permissions(drawn: Drawn) -> Permissions {
     acl.push(Grant { holder: :group(drawn.group), rights: entries.owning_group })
   }
 
-  Permissions { mode: drawn.mode, user: drawn.user, group: drawn.group, acl }
+  acl_search: AclSearch = if acl.is_empty() { :absent } else { :present }
+  Permissions { mode: drawn.mode, user: drawn.user, group: drawn.group, acl, acl_search }
 }
 
 // The root is open. Each place picks one of the folders that come before, and about one folder in

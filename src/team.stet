@@ -126,6 +126,42 @@ fn might_rely_on_others(tree: Tree, folder: Size?, member: Member, target: Permi
   }
 }
 
+// Whether nobody on the team who can get to the folder would be one of the others, if it had these
+// permissions.
+pub fn names_team_at_folder(
+  tree: Tree,
+  team: [Member],
+  folder: Folder,
+  permissions: Permissions,
+) -> Bool {
+  claim every person: Person {
+    if result and is_on(team, person) and may_pass(tree.folders, folder.parent, person) {
+      is_named(permissions, person)
+    }
+  }
+
+  not team.any(member => might_rely_on_others(tree, folder.parent, member, permissions))
+}
+
+// The same for a file, by any of its routes.
+pub fn names_team_at_file(
+  tree: Tree,
+  team: [Member],
+  file: File,
+  permissions: Permissions,
+) -> Bool {
+  claim every person: Person {
+    if result and is_on(team, person) and may_reach_file(tree.folders, file, person) {
+      is_named(permissions, person)
+    }
+  }
+
+  not team.any(member => {
+    if file.has_unseen_names { return might_rely_on_others(tree, none, member, permissions) }
+    file.names.any(name => might_rely_on_others(tree, name.folder, member, permissions))
+  })
+}
+
 pub fn can_close_folder(tree: Tree, team: [Member], folder: Folder) -> Bool {
   claim if result { folder.is_in_scope }
   claim every person: Person {
@@ -134,10 +170,7 @@ pub fn can_close_folder(tree: Tree, team: [Member], folder: Folder) -> Bool {
     }
   }
 
-  folder.is_in_scope
-    and not team.any(
-      member => might_rely_on_others(tree, folder.parent, member, folder.permissions)
-    )
+  folder.is_in_scope and names_team_at_folder(tree, team, folder, folder.permissions)
 }
 
 pub fn can_close_file(tree: Tree, team: [Member], file: File) -> Bool {
@@ -154,11 +187,5 @@ pub fn can_close_file(tree: Tree, team: [Member], file: File) -> Bool {
     }
   }
 
-  not team.any(member => {
-    if file.has_unseen_names {
-      return might_rely_on_others(tree, none, member, file.permissions)
-    }
-
-    file.names.any(name => might_rely_on_others(tree, name.folder, member, file.permissions))
-  })
+  names_team_at_file(tree, team, file, file.permissions)
 }
