@@ -1,5 +1,6 @@
-import ./permissions { Permissions }
-import ./samples { Drawn, DrawnFile, DrawnTeam, drawn_team, file, folder, often_open_tree }
+import ./permissions { Mode, Permissions }
+import ./regrouping { Private }
+import ./samples { Drawn, DrawnFile, DrawnTeam, Id, drawn_team, file, folder, often_open_tree }
 
 const comp: u32 = 1
 
@@ -38,6 +39,14 @@ test "a file with unseen names is closed itself, and stays unknown" {
     == ([], [0], [Leftover { file: 0, protection: :unknown(2) }])
 }
 
+test "a higher folder is regrouped sooner than a lower one is closed, and none that can be closed" {
+  folders = three_folders(9) + [folder(1, 0o755, 0, comp), folder(0, 0o755, 0, comp)]
+  files = [file([4], 0o644, 0, 9), file([5], 0o644, 0, 9), file([0], 0o644, 0, 9)]
+  plan = propose(Tree { folders, files }, comp_team(), Regrouping { group: comp })
+  expect plan.changes.folders == Map.of_pairs([(1, :regroup(comp)), (5, :close)])
+  expect plan.changes.files == Map.of_pairs([(2, :regroup(comp))]) and plan.leftovers.is_empty()
+}
+
 // Each file's barriers, up to two, with those changes made. It climbs every route.
 fn model_counts(tree: Tree, changes: Changes) -> List<Int> {
   List.filled_by(tree.files.size, at => {
@@ -61,19 +70,34 @@ fn model_counts(tree: Tree, changes: Changes) -> List<Int> {
 }
 
 // Makes each change that's safe and has its bit set. The folders have the low bits.
-fn safe_changes(tree: Tree, team: [Member], bits: Int) -> Changes {
-  var changes = Changes { folders: Set(), files: Set() }
+fn safe_changes(tree: Tree, team: [Member], regrouping: Regrouping?, bits: Int) -> Changes {
+  var changes = Changes { folders: Map(), files: Map() }
   for at, each in tree.folders {
-    if (bits >> at) % 2 == 1 and can_close_folder(tree, team, each) { changes.folders.add(at) }
+    if (bits >> at) % 2 == 1 and folder_change(tree, team, regrouping, each) is some(change) {
+      changes.folders[at] = change
+    }
   }
 
   for at, each in tree.files {
-    if (bits >> (tree.folders.size + at)) % 2 == 1 and can_close_file(tree, team, each) {
-      changes.files.add(at)
+    if (bits >> (tree.folders.size + at)) % 2 == 1
+        and file_change(tree, team, regrouping, each) is some(change) {
+      changes.files[at] = change
     }
   }
 
   changes
+}
+
+// Two teams, each without --regroup and with it. Each of `private` is the only one in the group of
+// the same number.
+fn settings(members: DrawnTeam, private: [Id]) -> List<(List<Member>, Regrouping?)> {
+  regrouping = Regrouping {
+    group: comp,
+    private: private.map(id => Private { user: id, group: id }),
+  }
+
+  team = drawn_team(members)
+  [(comp_team(), none), (team, none), (comp_team(), regrouping), (comp_team() + team, regrouping)]
 }
 
 fn size_of(changes: Changes) -> Int { changes.folders.size + changes.files.size }
@@ -82,17 +106,18 @@ test "does as well as making every safe change" (
   folders: [(Drawn, Bool)],
   files: [(DrawnFile, Bool)],
   members: DrawnTeam,
+  private: [Id],
 ) {
   tree = often_open_tree(folders.first_items(20), files.first_items(20))
-  for team in [comp_team(), drawn_team(members)] {
-    plan = propose(tree, team)
-    best = model_counts(tree, safe_changes(tree, team, Int.max_value()))
+  for (team, regrouping) in settings(members, private) {
+    plan = propose(tree, team, regrouping)
+    best = model_counts(tree, safe_changes(tree, team, regrouping, Int.max_value()))
     expect model_counts(tree, plan.changes) == best
     for at, each in tree.files {
       expect plan.leftovers.any(left => left.file == at) == (best[at] < 2 or each.has_unseen_names)
     }
 
-    expect size_of(propose(plan.after, team).changes) == 0
+    expect size_of(propose(plan.after, team, regrouping).changes) == 0
   }
 }
 
@@ -100,16 +125,17 @@ test "with no hard links, no shorter list does as well" (
   folders: [(Drawn, Bool); 5],
   files: [(Drawn, Bool); 4],
   members: DrawnTeam,
+  private: [Id],
 ) {
   tree = often_open_tree(folders, files.map(((own, is_open)) => {
     (DrawnFile { own, other_places: [], has_unseen_names: false }, is_open)
   }))
 
-  for team in [comp_team(), drawn_team(members)] {
-    changes = propose(tree, team).changes
+  for (team, regrouping) in settings(members, private) {
+    changes = propose(tree, team, regrouping).changes
     counts = model_counts(tree, changes)
     for bits in 0..1 << (tree.folders.size + tree.files.size) {
-      other = safe_changes(tree, team, bits)
+      other = safe_changes(tree, team, regrouping, bits)
       expect size_of(other) >= size_of(changes) or model_counts(tree, other) != counts
     }
   }
@@ -133,6 +159,29 @@ test "a tree that belongs to the team's group is left with no weak route" (
 
   team = drawn_team(members).map(member => Member { ..member, groups: member.groups + [comp] })
   plan = propose(tree, team)
+  for left in plan.leftovers { expect left.protection is :unknown(count) and count >= 2 }
+}
+
+fn as_member_made(permissions: Permissions, mode: Mode) -> Permissions {
+  Permissions { mode, user: permissions.user, group: permissions.user, acl_search: :absent }
+}
+
+test "with --regroup, a tree in its members' private groups is left with no weak route" (
+  folders: [(Drawn, Bool)],
+  files: [(DrawnFile, Bool)],
+) {
+  (folder_mode, file_mode): (Mode, Mode) = each((0o755, 0o644), (0o775, 0o664), (0o777, 0o666))
+  var tree = often_open_tree(folders, files)
+  for edit item in tree.folders {
+    item.permissions = as_member_made(item.permissions, folder_mode)
+  }
+
+  for edit item in tree.files {
+    item.permissions = as_member_made(item.permissions, file_mode)
+  }
+
+  private = [0, 1, 2].map(id => Private { user: u32(id), group: u32(id) })
+  plan = propose(tree, [Member { user: none, groups: [50] }], Regrouping { group: 50, private })
   for left in plan.leftovers { expect left.protection is :unknown(count) and count >= 2 }
 }
 

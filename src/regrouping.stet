@@ -11,8 +11,9 @@ pub data Private { user: u32, group: u32 }
 pub data Regrouping { group: u32, private: List<Private> = [] }
 
 // Whether what was said by --private is true of this person.
-pub spec fn is_as_said(regrouping: Regrouping, person: Person) -> Bool {
-  every said in regrouping.private {
+pub spec fn is_as_said(regrouping: Regrouping?, person: Person) -> Bool {
+  given = regrouping else return true
+  every said in given.private {
     person.user == said.user or not person.groups.has(said.group)
   }
 }

@@ -53,13 +53,13 @@ pub fn script(found: Scan, plan: Plan, team_name: Str) -> Text {
 data Change { path: Text, stamp: Stamp, now: Permissions, after: Permissions }
 
 fn commands(tree: Tree, plan: Plan, command: fn(Change) -> Text) -> List<Text> {
-  folders = plan.changes.folders.map(at => {
+  folders = plan.changes.folders.keys().map(at => {
     Folder { stamp, permissions, .. } = tree.folders[at]
     after = plan.after.folders[at].permissions
     command(Change { path: tree.folder_path(at), stamp, now: permissions, after })
   })
 
-  files = plan.changes.files.map(at => {
+  files = plan.changes.files.keys().map(at => {
     File { names, stamp, permissions, .. } = tree.files[at]
     after = plan.after.files[at].permissions
     command(Change { path: tree.name_path(names[0]), stamp, now: permissions, after })

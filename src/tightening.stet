@@ -1,32 +1,72 @@
-// Works out what a tree is like after some of its folders and files are closed to others.
+// Works out what a tree is like after some of its folders and files are closed or regrouped.
 import ./linux {
   Person, allows, enters, file_allows, is_named, may_enter, may_pass, may_reach_file, reads,
 }
 import ./permissions { Permissions, Right }
+import ./regrouping { Regrouping, is_as_said, is_fit }
 import ./team { Member, can_close_file, can_close_folder, is_on }
 import ./tree { File, Folder, Tree }
 
-// The positions of the folders and the files to close.
-pub data Changes { folders: Set<Size>, files: Set<Size> }
+pub type Tightening = close | regroup(u32)
+
+// What to do to the folders and the files at these positions.
+pub data Changes { folders: Map<Size, Tightening>, files: Map<Size, Tightening> }
+
+fn folder_after(permissions: Permissions, change: Tightening?) -> Permissions {
+  match change {
+    none => permissions
+    some(:close) => permissions.closed()
+    some(:regroup(group)) => permissions.regrouped(group)
+  }
+}
+
+fn file_after(permissions: Permissions, change: Tightening?) -> Permissions {
+  if change is some(:close) { permissions.closed_file() } else { folder_after(permissions, change) }
+}
 
 pub spec fn is_result_of(after: Tree, before: Tree, changes: Changes) -> Bool {
   after.folders.size == before.folders.size
     and after.files.size == before.files.size
     and (every at, folder in before.folders {
-      after.folders[at]
-        == if changes.folders.has(at) {
-          Folder { ..folder, permissions: folder.permissions.closed() }
-        } else {
-          folder
-        }
+      after.folders[at] == Folder {
+        ..folder,
+        permissions: folder_after(folder.permissions, changes.folders.get(at)),
+      }
     })
     and every at, file in before.files {
       after.files[at]
-        == if changes.files.has(at) {
-          File { ..file, permissions: file.permissions.closed_file() }
-        } else {
-          file
-        }
+        == File { ..file, permissions: file_after(file.permissions, changes.files.get(at)) }
+    }
+}
+
+// A regrouping has to have been asked for, to that group, and of an item that's fit for it.
+spec fn is_allowed(change: Tightening?, permissions: Permissions, regrouping: Regrouping?) -> Bool {
+  if change is not some(:regroup(group)) { return true }
+  regrouping is some(given) and group == given.group and is_fit(permissions, given)
+}
+
+pub spec fn are_allowed(changes: Changes, tree: Tree, regrouping: Regrouping?) -> Bool {
+  (every at, folder in tree.folders {
+    is_allowed(changes.folders.get(at), folder.permissions, regrouping)
+  })
+    and every at, file in tree.files {
+      is_allowed(changes.files.get(at), file.permissions, regrouping)
+    }
+}
+
+// No item gives this person a right that it didn't give before.
+pub spec fn gains_nothing(after: Tree, before: Tree, person: Person, right: Right) -> Bool {
+  after.folders.size == before.folders.size
+    and after.files.size == before.files.size
+    and (every at, folder in before.folders {
+      if allows(after.folders[at].permissions, person, right) {
+        allows(folder.permissions, person, right)
+      }
+    })
+    and every at, file in before.files {
+      if file_allows(after.files[at].permissions, person, right) {
+        file_allows(file.permissions, person, right)
+      }
     }
 }
 
@@ -103,33 +143,74 @@ pub proof fn unread_acl_is_harmless(real: Permissions, person: Person, right: Ri
   }
 }
 
+// Returns the safe way to make a barrier of the folder, if there is one. Closing comes first.
+pub fn folder_change(
+  tree: Tree,
+  team: [Member],
+  regrouping: Regrouping?,
+  folder: Folder,
+) -> Tightening? {
+  claim if result is not none { folder.is_in_scope }
+  claim is_allowed(result, folder.permissions, regrouping)
+  claim every person: Person, right: Right {
+    if is_on(team, person)
+        and is_as_said(regrouping, person)
+        and may_pass(tree.folders, folder.parent, person) {
+      allows(folder_after(folder.permissions, result), person, right)
+        == allows(folder.permissions, person, right)
+    }
+  }
+
+  if can_close_folder(tree, team, folder) { return :close }
+  given = try regrouping
+  if given.folder_obstacle(tree, team, folder) is none { :regroup(given.group) } else { none }
+}
+
+pub fn file_change(tree: Tree, team: [Member], regrouping: Regrouping?, file: File) -> Tightening? {
+  claim is_allowed(result, file.permissions, regrouping)
+  claim every person: Person, right: Right {
+    if is_on(team, person)
+        and is_as_said(regrouping, person)
+        and may_reach_file(tree.folders, file, person) {
+      file_allows(file_after(file.permissions, result), person, right)
+        == file_allows(file.permissions, person, right)
+    }
+  }
+
+  if can_close_file(tree, team, file) { return :close }
+  given = try regrouping
+  if given.file_obstacle(tree, team, file) is none { :regroup(given.group) } else { none }
+}
+
 // Each change is checked here, so that the search for them needs no proof.
-pub fn tightened(tree: Tree, team: [Member], changes: Changes) -> Tree {
+pub fn tightened(tree: Tree, team: [Member], regrouping: Regrouping?, changes: Changes) -> Tree {
   claim is_result_of(result, tree, changes)
   claim every at, folder in tree.folders { folder.is_in_scope or not changes.folders.has(at) }
+  claim are_allowed(changes, tree, regrouping)
+  claim every person: Person, right: Right { gains_nothing(result, tree, person, right) }
   claim every person: Person, right: Right {
-    if is_on(team, person) { keeps_access(result, tree, person, right) }
+    if is_on(team, person) and is_as_said(regrouping, person) {
+      keeps_access(result, tree, person, right)
+    }
   }
 
   var folders = List<Folder>(), files = List<File>()
   for at, folder in tree.folders {
-    if not changes.folders.has(at) {
-      folders.push(folder)
-    } else if can_close_folder(tree, team, folder) {
-      folders.push(Folder { ..folder, permissions: folder.permissions.closed() })
-    } else {
-      panic("the plan would close a folder that the team may need")
+    change = changes.folders.get(at)
+    if change is not none and change != folder_change(tree, team, regrouping, folder) {
+      panic("the plan would make an unsafe change to a folder")
     }
+
+    folders.push(Folder { ..folder, permissions: folder_after(folder.permissions, change) })
   }
 
   for at, file in tree.files {
-    if not changes.files.has(at) {
-      files.push(file)
-    } else if can_close_file(tree, team, file) {
-      files.push(File { ..file, permissions: file.permissions.closed_file() })
-    } else {
-      panic("the plan would close a file that the team may need")
+    change = changes.files.get(at)
+    if change is not none and change != file_change(tree, team, regrouping, file) {
+      panic("the plan would make an unsafe change to a file")
     }
+
+    files.push(File { ..file, permissions: file_after(file.permissions, change) })
   }
 
   Tree { folders, files }
