@@ -1,6 +1,7 @@
-// Turns the names on the command line into members of the team, by /etc/group and /etc/passwd.
+// Turns the names on the command line into users and groups, by /etc/group and /etc/passwd.
 import io
 import ./quoting { quoted }
+import ./regrouping { Account, Private, Regrouping }
 import ./team { Member }
 
 pub type UnknownName = group(Text) | user(Text)
@@ -14,16 +15,88 @@ pub UnknownName is Shown {
   }
 }
 
+pub type Refusal =
+  | not_a_team(group: Text)
+  | without_regroup(private: Text)
+  | malformed(private: Text)
+  | not_alone(private: Text, others: List<Text>)
+
+pub Refusal is Shown {
+  fn text(self) -> Text {
+    match self {
+      :not_a_team(group) => "--regroup {quoted(group)} isn't one of the --team groups"
+      :without_regroup(private) => "--private {quoted(private)} needs --regroup"
+      :malformed(private) => "--private {quoted(private)} isn't of the form USER:GROUP"
+      :not_alone(private, others) => "--private {quoted(private)} isn't true, as that group also has {others.map(name => "user {quoted(name)}").join(", ")}"
+    }
+  }
+}
+
 data Group { name: Text, id: u32, members: List<Text> }
 data User { name: Text, id: u32, group: u32 }
 
 pub fn read_team(group_names: [Text], user_names: [Text]) -> List<Member> {
   if group_names.is_empty() and user_names.is_empty() { return [] }
 
-  groups = read_if_present("/etc/group").lines().filter_map(parse_group)
-  users = read_if_present("/etc/passwd").lines().filter_map(parse_user)
-  group_names.map(name => anyone_in(name, groups))
+  groups = read_groups()
+  users = read_users()
+  group_names.map(name => Member { user: none, groups: [group_id(name, groups)] })
     + user_names.map(name => person(name, users, groups))
+}
+
+// The arguments are the values of --regroup, --team and --private.
+pub fn read_regrouping(group_name: Text?, team_names: [Text], pairs: [Text]) -> Regrouping? {
+  claim if succeeds { (result is none) == (group_name is none) }
+
+  name = group_name else fail Refusal.without_regroup(try pairs.first())
+
+  groups = read_groups()
+  users = read_users()
+  group = group_id(name, groups)
+  if not team_names.any(each => group_id(each, groups) == group) { fail Refusal.not_a_team(name) }
+
+  var regrouping = Regrouping { group, known: accounts_by_group(users, groups) }
+  for pair in pairs {
+    [user_name, own_group] = pair.split(':').list() else fail Refusal.malformed(pair)
+    if user_name.is_empty() or own_group.is_empty() { fail Refusal.malformed(pair) }
+    said = Private { user: user_id(user_name, users), group: group_id(own_group, groups) }
+    others = regrouping.others_in(said)
+    if not others.is_empty() { fail Refusal.not_alone(pair, others) }
+
+    regrouping.private.push(said)
+    regrouping.known.get_or_insert(said.group, [])
+      .push(Account { name: user_name, user: said.user })
+  }
+
+  regrouping
+}
+
+// Several lines may share a name or a number, and all of them count.
+fn accounts_by_group(users: [User], groups: [Group]) -> Map<u32, List<Account>> {
+  var known = Map<u32, List<Account>>(), by_name = Map<Text, List<Account>>()
+  for user in users {
+    account = Account { name: user.name, user: user.id }
+    known.get_or_insert(user.group, []).push(account)
+    by_name.get_or_insert(user.name, []).push(account)
+  }
+
+  for group in groups {
+    for member in group.members.filter(member => not member.is_blank()) {
+      name = member.trim()
+      accounts = by_name.get_or_insert(name, [Account { name, user: none }])
+      known.get_or_insert(group.id, []).extend(accounts)
+    }
+  }
+
+  known
+}
+
+fn read_groups() -> List<Group> {
+  read_if_present("/etc/group").lines().filter_map(parse_group)
+}
+
+fn read_users() -> List<User> {
+  read_if_present("/etc/passwd").lines().filter_map(parse_user)
 }
 
 // A full name in another encoding mustn't spoil the file.
@@ -51,11 +124,16 @@ fn parse_user(line: Str) -> User? {
 }
 
 // As for chown, a name comes before a number.
-fn anyone_in(name: Str, groups: [Group]) -> Member {
-  id = groups.first_where(group => group.name == name)?.id
+fn group_id(name: Str, groups: [Group]) -> u32 {
+  groups.first_where(group => group.name == name)?.id
     else parse_id(name)
     else fail UnknownName.group(name)
-  Member { user: none, groups: [id] }
+}
+
+fn user_id(name: Str, users: [User]) -> u32 {
+  users.first_where(user => user.name == name)?.id
+    else parse_id(name)
+    else fail UnknownName.user(name)
 }
 
 fn person(name: Str, users: [User], groups: [Group]) -> Member {

@@ -7,8 +7,22 @@ import ./tree { File, Folder, Tree }
 // The word of whoever runs the survey that this user is the only one in this group.
 pub data Private { user: u32, group: u32 }
 
-// What --regroup and --private allow.
-pub data Regrouping { group: u32, private: List<Private> = [] }
+// `user` is none for a name that's in a group's list, but not in /etc/passwd.
+pub data Account { name: Text, user: u32? }
+
+// What --regroup and --private allow. `known` has whoever the account files or --private put in
+// each group.
+pub data Regrouping {
+  group: u32,
+  private: List<Private> = [],
+  known: Map<u32, List<Account>> = Map(),
+}
+
+// Returns the names of those who are known to be in the group besides its user.
+pub fn Regrouping.others_in(self, said: Private) -> List<Text> {
+  accounts = @known.get(said.group) else return []
+  Set.of(accounts.filter(account => account.user != said.user).map(account => account.name)).keys()
+}
 
 // Whether what was said by --private is true of this person.
 pub spec fn is_as_said(regrouping: Regrouping?, person: Person) -> Bool {
