@@ -14,13 +14,13 @@ has_link() {
   [[ $part ]]
 }
 
-# Usage: checked_chmod BITS PATH MODE to MODE OWNER:GROUP DEVICE:INODE CHANGE_TIME
-# It changes an item only if it's still as it was surveyed.
-checked_chmod() {
-  local bits=$1 path=$2 before=$3 after=$5 ids=$6 place=$7 time=$8
-  local found mode user group inode born changed
-  found=$(exec stat -c '%03a %u %g %d:%i %.9W %.9Z' "$path" 2>&1) ||
-    { complain "skipped, as it can't be examined: ${found##*: }"; return; }
+# Usage: examine [-L] ITEM
+# It sets the caller's mode and group, or else complains and fails if this isn't the item that the
+# caller's path, owner, place and time describe.
+examine() {
+  local found user inode born changed
+  found=$(exec stat -c '%03a %u %g %d:%i %.9W %.9Z' "$@" 2>&1) ||
+    { complain "skipped, as it can't be examined: ${found##*: }"; return 1; }
   read -r mode user group inode born changed <<< "$found"
 
   if has_link "$path"; then
@@ -28,9 +28,22 @@ checked_chmod() {
   # A new item may get a removed one's inode, but is born after that one's change time.
   elif [[ $inode != "$place" ]] || ! (( ${born/./} <= time || ${changed/./} == time )); then
     complain "skipped, as it has been replaced"
-  elif [[ $user != "${ids%:*}" ]]; then
+  elif [[ $user != "$owner" ]]; then
     complain "skipped, as its owner has changed"
-  elif [[ $group != "${ids#*:}" ]]; then
+  else
+    return 0
+  fi
+  return 1
+}
+
+# Usage: checked_chmod BITS PATH MODE to MODE OWNER:GROUP DEVICE:INODE CHANGE_TIME
+# It changes an item only if it's still as it was surveyed.
+checked_chmod() {
+  local bits=$1 path=$2 before=$3 after=$5 owner=${6%:*} old_group=${6#*:} place=$7 time=$8
+  local found mode group
+  examine "$path" || return 0
+
+  if [[ $group != "$old_group" ]]; then
     complain "skipped, as its group has changed"
   elif [[ $mode == "$after" ]]; then
     return
