@@ -5,6 +5,7 @@ import ./accounts
 import ./plan { has_second_barrier }
 import ./protection { Protection, protections }
 import ./quoting { quoted }
+import ./regrouping { Regrouping }
 import ./report
 import ./scan { Scan, scan }
 import ./sensitive { keep_sensitive }
@@ -17,6 +18,8 @@ data Options {
   folder: cli.File,
   team: List<Text>,       // plan for everyone in this group to keep their access
   member: List<Text>,     // plan for this user to keep their access
+  regroup: Text?,         // let the plan give files and folders to this --team group
+  private: List<Text>,    // take it that this user is the only one in this group
   sensitive: List<Text>,  // survey only the files that match, as in .gitignore (default: all)
   limit: Size = 10,       // show the first N entries of each list
   all: Bool,              // list everything, including the files that have two barriers
@@ -27,6 +30,8 @@ Options is cli.Cli {
   folder as "FOLDER",
   team as "--team GROUP",
   member as "--member USER",
+  regroup as "--regroup GROUP",
+  private as "--private USER:GROUP",
   sensitive as "--sensitive PATTERN",
   limit as "-n --limit N"
 }
@@ -44,13 +49,19 @@ fn Options.team_name(self) -> Text {
   )
 }
 
-fn output(options: Options, team: [Member], found: Scan, counts: [Protection]) -> Text {
+fn output(
+  options: Options,
+  team: [Member],
+  regrouping: Regrouping?,
+  found: Scan,
+  counts: [Protection],
+) -> Text {
   detail: report.Detail = if options.all { :all } else { :first(options.limit) }
   if team.is_empty() {
     return report.survey(found, counts, detail) + report.no_team_hint
   }
 
-  proposed = plan.propose(found.tree, team)
+  proposed = plan.propose(found.tree, team, regrouping)
   if options.script { return report.script(found, proposed, options.team_name()) }
   report.survey(found, counts, detail)
     + report.proposal(found, proposed, options.team_name(), detail)
@@ -63,8 +74,8 @@ fn run(options: Options) -> Outcome {
 
   // Whatever the walk couldn't see rules out a clean result, unless a pattern can leave it out.
   claim if succeeds and result is not :incomplete {
-    any scan(_) returned whole {
-      every gap in whole.gaps {
+    any scan(_, _) returned seen {
+      every gap in seen.gaps {
         gap.reason is :link_to_file(_, _) and options.sensitive.size > 0
       }
     }
@@ -81,10 +92,15 @@ fn run(options: Options) -> Outcome {
     }
   }
 
+  // No file in the tree is opened without --regroup.
+  claim before scan(_, seeks_acls) { seeks_acls == (options.regroup is not none) }
+
   team = accounts.read_team(options.team, options.member)
-  found = keep_sensitive(scan(options.folder.path()), options.sensitive)
+  regrouping = accounts.read_regrouping(options.regroup, options.team, options.private)
+  whole = scan(options.folder.path(), seeks_acls: regrouping is not none)
+  found = keep_sensitive(whole, options.sensitive)
   counts = protections(found.tree)
-  io.with_stdout(add => add(output(options, team, found, counts)))
+  io.with_stdout(add => add(output(options, team, regrouping, found, counts)))
 
   if not found.gaps.is_empty() { return :incomplete }
   if counts.all(count => count.is_enough()) { :protected } else { :at_risk }

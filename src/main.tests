@@ -301,6 +301,23 @@ test "whoever follows the advice gets a plan that protects the file" with scenar
   })
 }
 
+test "with --regroup, the plan gives what it can't close to the team's group" with scenarios {
+  expected = """
+    Plan that keeps the access of group comp:
+      chmod g=o /srv/hr/comp && chgrp +50 /srv/hr/comp && chmod o-rwx /srv/hr/comp  # 775 to 750, group 0 to 50
+      chgrp +50 /srv/hr/memo && chmod o-rwx /srv/hr/memo  # 644 to 640, group 0 to 50
+    That leaves 4 of 4 sensitive files behind two or more barriers.
+
+    """
+  with_tree(() => {
+    give_to_comp("/srv/hr")
+    write_file("/srv/hr/memo", "")
+    chmod("/srv/hr/comp", 0o775)
+    expect run_command("/srv/hr --team comp --regroup comp --private 0:0").stdout
+      .ends_with(expected)
+  })
+}
+
 const checked_chmod: Str = embed "checked_chmod.bash"
 
 test "--script prints just the plan, and says if the survey had gaps" with scenarios {
@@ -351,6 +368,26 @@ test "a command that's refused prints no script" with scenarios {
   scenarios.run(main, autostart: false, files: [("comp/2027.csv", "id,pay\n")], () => {
     result = run_command("{arguments} --script")
     expect result.exit_code == 2 and result.stdout == "" and result.stderr.contains(complaint)
+  })
+}
+
+test "a --regroup or a --private that can't be right is refused" with scenarios {
+  (options, complaint) = each(
+    ("--regroup 63000", "--regroup 63000 isn't one of the --team groups"),
+    ("--private 61002:61002 --script", "--private 61002:61002 needs --regroup"),
+    ("--regroup 62000 --private 61002", "--private 61002 isn't of the form USER:GROUP"),
+    (
+      "--regroup 62000 --private 61002:0 --script",
+      "--private 61002:0 isn't true, as that group also has user root",
+    ),
+  )
+  files: List<(Str, [u8])> = [
+    ("comp/2027.csv", "id,pay\n"),
+    ("/etc/passwd", "root:x:0:0::/root:/bin/sh\n"),
+  ]
+  scenarios.run(main, autostart: false, files: files, () => {
+    expect run_command("comp --team 62000 {options}")
+      == CommandResult { exit_code: 2, stderr: "one-mistake: {complaint}\n" }
   })
 }
 

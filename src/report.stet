@@ -32,6 +32,7 @@ pub fn proposal(found: Scan, plan: Plan, team_name: Str, detail: Detail) -> Text
 }
 
 const checked_chmod: Str = embed "checked_chmod.bash"
+const checked_regroup: Str = embed "checked_regroup.bash"
 
 // A bash script that carries out the plan. Each change is safe alone, so it goes on after one
 // that's skipped or fails.
@@ -44,6 +45,7 @@ pub fn script(found: Scan, plan: Plan, team_name: Str) -> Text {
   if not found.gaps.is_empty() { lines.push("# Part of the tree wasn't surveyed.") }
   if not found.has_mount_list { lines.push("# Every file is unknown, as {no_mount_list}.") }
   lines.push(checked_chmod)
+  if plan.changes.has_regrouping() { lines.push(checked_regroup) }
   lines.append(commands(found.tree, plan, checked_command))
   lines.push("exit $status\n")
   lines.join("\n")
@@ -72,15 +74,36 @@ fn Change.arguments(self) -> Text {
   "o-{if @after.gives_others(:execute) { "rw" } else { "rwx" }} {quoted(@path)}"
 }
 
-fn Change.modes(self) -> Text { "{octal(@now)} to {octal(@after)}" }
+fn Change.is_regrouping(self) -> Bool { @after.group != @now.group }
 
-fn plain_command(change: Change) -> Text { "chmod {change.arguments()}  # {change.modes()}" }
+fn Change.summary(self) -> Text {
+  modes = "{octal(@now)} to {octal(@after)}"
+  if @is_regrouping() { "{modes}, group {@now.group} to {@after.group}" } else { modes }
+}
+
+// The group only changes while its bits are those of others, and the item is only closed after
+// that. With a plus sign, chgrp can't take the number for a name.
+fn plain_command(change: Change) -> Text {
+  path = quoted(change.path)
+  var steps = List<Text>()
+  if change.is_regrouping() {
+    if change.now.group_bits() != change.now.others_bits() { steps.push("chmod g=o {path}") }
+    steps.push("chgrp +{change.after.group} {path}")
+  }
+
+  steps.push("chmod {change.arguments()}")
+  "{steps.join(" && ")}  # {change.summary()}"
+}
 
 // The device and the inode are unsigned, as stat(1) prints them.
 fn checked_command(change: Change) -> Text {
-  Change { stamp, now, .. } = change
-  "checked_chmod {change.arguments()}  {change.modes()}  {now.user}:{now.group} "
-    + "{u64.wrap(stamp.device)}:{u64.wrap(stamp.inode)} {stamp.changed}"
+  Change { path, stamp, now, .. } = change
+  identity = "{u64.wrap(stamp.device)}:{u64.wrap(stamp.inode)} {stamp.changed}"
+  if change.is_regrouping() {
+    "checked_regroup {quoted(path)}  {change.summary()}  {now.user} {identity}"
+  } else {
+    "checked_chmod {change.arguments()}  {change.summary()}  {now.user}:{now.group} {identity}"
+  }
 }
 
 fn outlook(plan: Plan) -> Text {

@@ -12,6 +12,11 @@ pub type Tightening = close | regroup(u32)
 // What to do to the folders and the files at these positions.
 pub data Changes { folders: Map<Size, Tightening>, files: Map<Size, Tightening> }
 
+pub fn Changes.has_regrouping(self) -> Bool {
+  @folders.any((_, change) => change is :regroup(_))
+    or @files.any((_, change) => change is :regroup(_))
+}
+
 fn folder_after(permissions: Permissions, change: Tightening?) -> Permissions {
   match change {
     none => permissions
