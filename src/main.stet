@@ -63,8 +63,13 @@ fn output(
 
   proposed = plan.propose(found.tree, team, regrouping)
   if options.script { return report.script(found, proposed, options.team_name()) }
-  report.survey(found, counts, detail)
-    + report.proposal(found, proposed, options.team_name(), detail)
+  text = report.survey(found, counts, detail)
+    + report.proposal(found, proposed, options.team_name(), regrouping is not none, detail)
+  if regrouping is some(given) {
+    text + report.left_open_list(found, team, given, detail)
+  } else {
+    text
+  }
 }
 
 fn run(options: Options) -> Outcome {

@@ -265,7 +265,7 @@ test "the plan lists what it can't protect" with scenarios {
             1  /srv/hr/comp/pay/2027.csv  (only barrier: /srv/hr)
       unknown  /srv/hr/comp/offer.pdf  (2 barriers)
     Closing more might lock the team out.
-    Give those files and their folders to its group, and run this again.
+    To let the plan give those files and their folders to a --team group, add --regroup GROUP.
     To find a file's other links, run: find MOUNT_POINT -xdev -samefile FILE
 
     """
@@ -281,7 +281,7 @@ test "a file that's already in the team's group gets advice about its folder" wi
     chmod("/srv/hr", 0o755)
     give_to_comp("/srv/hr/comp/offer.pdf")
     expect run_command("/srv/hr --team comp --sensitive offer.pdf").stdout
-      .contains("Give those files and their folders to its group")
+      .contains("give those files and their folders to a --team group, add --regroup")
   })
 }
 
@@ -295,9 +295,8 @@ test "whoever follows the advice gets a plan that protects the file" with scenar
     chmod("/srv/hr/comp/pay/2026.csv", file_mode)
     command = "/srv/hr/comp --team comp --sensitive *.csv"
     advice = run_command(command).stdout
-    if advice.contains("Give those files") { give_to_comp("/srv/hr/comp/pay/2026.csv") }
-    if advice.contains("and their folders") { give_to_comp("/srv/hr/comp/pay") }
-    expect run_command(command).stdout.contains("That leaves 2 of 2 sensitive files")
+    added = if advice.contains("add --regroup GROUP") { " --regroup comp" } else { "" }
+    expect run_command(command + added).stdout.contains("That leaves 2 of 2 sensitive files")
   })
 }
 
@@ -315,6 +314,41 @@ test "with --regroup, the plan gives what it can't close to the team's group" wi
     chmod("/srv/hr/comp", 0o775)
     expect run_command("/srv/hr --team comp --regroup comp --private 0:0").stdout
       .ends_with(expected)
+  })
+}
+
+test "with --regroup, the advice gives way to what's left open, and why" with scenarios {
+  expected = """
+    Left open:
+      /srv/hr/comp: its group has a right that others lack. If only its owner is in that group, add --private 0:0
+      /srv/hr/a: it's setuid
+      /srv/hr/b: others have a right that its group lacks
+      /srv/hr/c: root could no longer run it, as only its group has an execute bit
+      /srv/hr/d: it couldn't be checked for an ACL
+
+    """
+  modes: List<(Str, Int)> = [("a", 0o4644), ("b", 0o604), ("c", 0o654), ("d", 0o044)]
+  with_tree(() => {
+    give_to_comp("/srv/hr")
+    chmod("/srv/hr/comp", 0o775)
+    chmod("/srv/hr/comp/pay", 0o2755)
+    chmod("/srv/hr/comp/pay/2026.csv", 0o664)
+    for (name, mode) in modes {
+      write_file("/srv/hr/{name}", "")
+      chmod("/srv/hr/{name}", mode)
+    }
+
+    command = "/srv/hr --team comp --regroup comp"
+    whole = run_command(command).stdout
+    expect whole.ends_with("(only barrier: /srv/hr)\n\n{expected}")
+    expect run_command("{command} -n 1").stdout
+      .ends_with("add --private 0:0\n  ... and 4 more (--all lists them)\n")
+    expect not run_command("{command} --private 0:0").stdout.contains("  /srv/hr/comp:")
+
+    // That option would now be refused.
+    write_file("/etc/passwd", "ann:x:1001:0::/:/bin/sh\n")
+    expect run_command(command).stdout
+      .contains("lack. That group has user ann, who isn't its owner\n")
   })
 }
 

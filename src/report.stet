@@ -1,10 +1,13 @@
 // Words a survey for a person to read.
+import ./left_open { left_open }
 import ./permissions { Permissions }
 import ./plan { Plan }
 import ./protection { Protection, folder_barriers, wanted_barriers }
 import ./quoting { quoted }
+import ./regrouping { Obstacle, Regrouping }
 import ./risks
 import ./scan { Scan }
+import ./team { Member }
 import ./tree { File, Folder, Name, Stamp, Tree }
 
 // How much of each list to show. Only `:all` lists the files that have enough barriers.
@@ -23,12 +26,18 @@ const no_mount_list = "the list of mounts in /proc/self/mountinfo couldn't be re
 pub const no_team_hint = "\nFor a plan of tighter modes, name the team with --team or --member.\n"
 
 // The list of changes is never cut short, since a part of it would pass for the whole.
-pub fn proposal(found: Scan, plan: Plan, team_name: Str, detail: Detail) -> Text {
+pub fn proposal(
+  found: Scan,
+  plan: Plan,
+  team_name: Str,
+  may_regroup: Bool,
+  detail: Detail,
+) -> Text {
   var out = "\nPlan that keeps the access of {team_name}:\n"
   changes = commands(found.tree, plan, plain_command)
   for command in changes { out.add("  {command}\n") }
   if changes.is_empty() { out.add("  no changes\n") }
-  out + "{outlook(plan)}\n" + leftover_list(found, plan, detail)
+  out + "{outlook(plan)}\n" + leftover_list(found, plan, may_regroup, detail)
 }
 
 const checked_chmod: Str = embed "checked_chmod.bash"
@@ -112,16 +121,18 @@ fn outlook(plan: Plan) -> Text {
   "That leaves {protected} of {sensitive_files(total)} behind two or more barriers."
 }
 
-fn leftover_list(found: Scan, plan: Plan, detail: Detail) -> Text {
+fn leftover_list(found: Scan, plan: Plan, may_regroup: Bool, detail: Detail) -> Text {
   barriers = folder_barriers(plan.after)
   weakest_first = plan.leftovers.sorted_by(left => left.protection.found())
   var out = section("Still at risk after the plan", weakest_first, detail, left => {
     file_lines(plan.after, barriers, plan.after.files[left.file], left.protection)
   })
 
-  if plan.leftovers.any(left => left.protection.found() < wanted_barriers) {
+  if not may_regroup and plan.leftovers.any(left => left.protection.found() < wanted_barriers) {
     out.add("Closing more might lock the team out.\n")
-    out.add("Give those files and their folders to its group, and run this again.\n")
+    out.add(
+      "To let the plan give those files and their folders to a --team group, add --regroup GROUP.\n"
+    )
   }
 
   if found.has_mount_list and plan.leftovers.any(left => left.protection is :unknown(_)) {
@@ -129,6 +140,36 @@ fn leftover_list(found: Scan, plan: Plan, detail: Detail) -> Text {
   }
 
   out
+}
+
+pub fn left_open_list(found: Scan, team: [Member], regrouping: Regrouping, detail: Detail) -> Text {
+  section("Left open", left_open(found.tree, found.top, team, regrouping), detail, open => {
+    path = match open.item {
+      :folder(at) => found.tree.folder_path(at)
+      :file(name) => found.tree.name_path(name)
+    }
+
+    "  {quoted(path)}: {reason(open.obstacle, regrouping)}\n"
+  })
+}
+
+fn reason(obstacle: Obstacle, regrouping: Regrouping) -> Text {
+  match obstacle {
+    :out_of_scope => "it's mounted twice"
+    :setgid => "it's setgid"
+    :setuid => "it's setuid"
+    :acl => "it has an ACL"
+    :unknown_acl => "it couldn't be checked for an ACL"
+    :others_have_more => "others have a right that its group lacks"
+    :team_outside_group =>
+      "someone on the team may need it without being in group {regrouping.group}"
+    :last_execute_bit => "root could no longer run it, as only its group has an execute bit"
+    :needs_private(needed) => "its group has a right that others lack. "
+      + match regrouping.others_in(needed).first() {
+        some(name) => "That group has user {quoted(name)}, who isn't its owner"
+        none => "If only its owner is in that group, add --private {needed.user}:{needed.group}"
+      }
+  }
 }
 
 fn sensitive_files(count: Int) -> Text { count.with_noun("sensitive file", "sensitive files") }
