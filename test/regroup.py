@@ -1,7 +1,9 @@
 #!/usr/bin/env python3
 """Surveys real trees with --regroup, runs the script, and checks the modes and the groups after."""
+import itertools
 import os
 import re
+import shutil
 import struct
 import subprocess
 import tempfile
@@ -120,9 +122,170 @@ def member_outside_the_group():
         "ann": "someone on the team may need it without being in group 62000"}
 
 
+def complaint(name, reason):
+    return 1, [f"'{os.getcwd()}/comp/{name}': {reason}"]
+
+
+def rights_of_people(path):
+    """Asks the kernel about a twin of the item, for everyone but its owner."""
+    mode, group = state(path)
+    make(twin := f"twin {os.path.basename(path)}", mode)
+    rights = {}
+    for groups in [(), (TEAM,), (BOB,), (TEAM, BOB)]:
+        permissions = {"mode": mode, "user": 1, "group": group, "acl": None}
+        kernel.label(twin, permissions, {"user": 2, "groups": groups})
+        [rights[groups]] = kernel.rights([twin])
+    os.rmdir(twin) if os.path.isdir(twin) else os.remove(twin)
+    return rights
+
+
+def interrupted(saved, action):
+    """Runs the script again and again, doing the action before its first command, then before its
+    second, and so on. Each run's outcome is yielded."""
+    for count in itertools.count(1):
+        is_time = f"(( BASH_SUBSHELL == 0 && ++commands == {count} ))"
+        hook = f"set -T; trap 'if {is_time}; then : > acted; {action}; fi' DEBUG\n"
+        outcome = run_script(hook.encode() + saved)
+        if not os.path.exists("acted"):
+            return
+        os.remove("acted")
+        yield outcome
+
+
+def bobs_items():
+    """Yields a folder and then a file, each alone in the plan, with their modes at each stage."""
+    make("comp/bob", 0o775, BOB)
+    make("comp/bob/3.csv", 0o664, BOB)
+    yield "bob", 0o775, 0o755, 0o750
+    shutil.rmtree("comp/bob")
+    make("comp/4.csv", 0o664, BOB)
+    yield "4.csv", 0o664, 0o644, 0o640
+
+
+def reset(path, mode, group=BOB):
+    os.chown(path, -1, group)
+    os.chmod(path, mode)
+
+
+def stopped_anywhere():
+    for name, before, halfway, after in bobs_items():
+        path, saved, stages = f"comp/{name}", script(*BOBS_OWN), set()
+        had = rights_of_people(path)
+        for _ in interrupted(saved, "kill -KILL $$"):
+            stages.add(state(path))
+            rights = rights_of_people(path)
+            assert rights[(TEAM,)] == before & 7 == had[(TEAM,)], state(path)
+            assert all(rights[groups] & ~had[groups] == 0 for groups in had), state(path)
+            assert run_script(saved) == (0, []) and state(path) == (after, TEAM)
+            reset(path, before)
+        assert stages == {(before, BOB), (halfway, BOB), (halfway, TEAM), (after, TEAM)}
+
+
+def swapped_anywhere():
+    """Bob's secret has the same owner and group, so a chgrp would open it to the team."""
+    for name, before, _, after in bobs_items():
+        path, secret, saved = f"comp/{name}", f"secret-{name}", script(*BOBS_OWN)
+        make(secret, before & 0o770, BOB)
+        for swap in ["mv", "ln -sr"]:
+            outcomes = set()
+            reset(path, before)
+            for code, lines in interrupted(saved, f"mv {path} aside; {swap} {secret} {path}"):
+                os.remove(path) if os.path.islink(path) else os.rename(path, secret)
+                os.rename("aside", path)
+                assert state(secret) == (before & 0o770, BOB) and len(lines) == code, lines
+                outcomes.add((code, state(path)))
+                reset(path, before)
+            assert outcomes == {(1, (before, BOB)), (1, (after, TEAM)), (0, (after, TEAM))}
+
+
+def swapped_for_a_pipe():
+    for name, *_ in bobs_items():
+        swap = f'{shutil.which("stat")} "$@"; mv comp/{name} "aside {name}"; mkfifo comp/{name}'
+        outcome = run_script(script(*BOBS_OWN), stat=swap)
+        assert outcome == complaint(name, "skipped, as it can't be opened")
+        os.remove(f"comp/{name}")
+        os.rename(f"aside {name}", f"comp/{name}")
+
+
+def changed_since_the_survey():
+    for name, before, halfway, after in bobs_items():
+        path, saved = f"comp/{name}", script(*BOBS_OWN)
+        for mode, group, reason in [
+            (after, BOB, f"its mode has changed to {after:o}"),
+            (before | 0o2000, BOB, f"its mode has changed to 2{before:o}"),
+            (before, TEAM, "its group has changed"),
+            (halfway, ANN, "its group has changed"),
+            (after, ANN, "its group has changed"),
+        ]:
+            reset(path, mode, group)
+            assert run_script(saved) == complaint(name, f"skipped, as {reason}")
+            assert state(path) == (mode, group)
+
+        reset(path, before)
+        add_acl(path, 61009, 0)
+        assert run_script(saved) == complaint(name, "skipped, as it now has an ACL")
+        os.chown(path, ANN, -1)
+        assert run_script(saved) == complaint(name, "skipped, as its owner has changed")
+        assert state(path) == (before, BOB)
+
+
+def step_that_misses():
+    """No step is taken unless the one before it worked."""
+    make("comp/4.csv", 0o664, BOB)
+    saved = script(*BOBS_OWN)
+    for fakes, left, reason in [
+        ({"chmod": "true"}, (0o664, BOB),
+         "chmod left it with mode 664 and group 61002, and not mode 644 and group 61002"),
+        ({"chgrp": "echo 'chgrp: x: Over quota' >&2; false"}, (0o644, BOB), "chgrp failed: Over quota"),
+        ({"chgrp": "true"}, (0o644, BOB),
+         "chgrp left it with mode 644 and group 61002, and not mode 644 and group 62000"),
+        ({"chmod": "true"}, (0o644, TEAM),
+         "chmod left it with mode 644 and group 62000, and not mode 640 and group 62000"),
+    ]:
+        assert run_script(saved, **fakes) == complaint("4.csv", reason)
+        assert state("comp/4.csv") == left
+
+
+def who_runs_it():
+    make("comp/ann", 0o755)
+    make("comp/ann/1.csv", 0o644)
+    saved = script("--member", "61005")
+    refusal = "skipped, as only root, or its owner 61001 if in group 62000, can regroup it"
+    for user, groups in [(ANN, f"{ANN}"), (ANN, f"1{TEAM} {TEAM}1"), (BOB, f"{BOB} {TEAM}")]:
+        assert run_script(saved, id=made_up_id(user, groups)) == complaint("ann", refusal)
+        assert state("comp/ann") == (0o755, ANN)
+
+    assert run_script(saved, id=made_up_id(ANN, f"{ANN} {TEAM}")) == (0, [])
+    assert state("comp/ann") == (0o750, TEAM)
+    assert run_script(saved, id=made_up_id(BOB, BOB)) == (0, [])
+
+
+def made_up_id(user, groups):
+    return f"case $1 in -u) echo {user};; -G) echo {groups};; *) false;; esac"
+
+
+def hostile_names():
+    """The report's lines do the same as the script, whatever the names."""
+    names = [b"-rf", b"a b", b"it's", b"$(touch ran)", b"x\ntouch ran\n", b"\xff'; touch ran; '",
+             b"\x1b[2J\\", b"*", b"# x", b"a && touch ran"]
+    paths = [os.fsdecode(b"comp/" + name + ending) for name in names for ending in [b"", b".csv"]]
+    for path in paths:
+        make(path, 0o775, BOB)
+        if os.path.isdir(path):
+            make(f"{path}/pay.csv", 0o644)
+
+    report = survey(*REGROUP, *BOBS_OWN).stdout
+    for commands in [script(*BOBS_OWN), b"\n".join(re.findall(rb"^  ch.*", report, re.M))]:
+        assert run_script(commands) == (0, []) and not os.path.exists("ran")
+        for path in paths:
+            assert state(path) == (0o750, TEAM)
+            reset(path, 0o775)
+
+
 kernel.skip_unless_available()
 for case in [members_folders, private_group, never_regrouped, default_acl,
-             member_outside_the_group]:
+             member_outside_the_group, stopped_anywhere, swapped_anywhere, swapped_for_a_pipe,
+             changed_since_the_survey, step_that_misses, who_runs_it, hostile_names]:
     # Unlike the working folder, /tmp has no closed folder above it to add to the counts.
     with tempfile.TemporaryDirectory(dir="/tmp") as folder:
         os.chmod(folder, 0o755)
