@@ -1,6 +1,7 @@
 #!/usr/bin/env python3
 """Draws real trees, checks what the program prints against the kernel, runs the plan's script,
-and surveys again. To repeat one tree, give its seed as an argument."""
+and surveys again. From seed 150 on, the plan may regroup. To repeat one tree, give its seed as
+an argument."""
 import collections
 import itertools
 import os
@@ -26,7 +27,7 @@ met = collections.Counter()
 class Tree:
     """A drawn tree on the disk, and one folder above it. Each file is a list of its names."""
 
-    def __init__(self, rng, base):
+    def __init__(self, rng, base, may_regroup):
         self.top = f"{base}/above/top"
         self.folders = [f"{base}/above", self.top]
         for at in range(rng.randrange(7)):
@@ -53,6 +54,10 @@ class Tree:
             self.permissions[path] = kernel.draw_permissions(rng, [0o755, 0o755, 0o750])
         for names in self.files:
             self.permissions[names[0]] = kernel.draw_permissions(rng, [0o644, 0o644, 0o647])
+        for path, permissions in self.permissions.items():
+            if may_regroup and rng.random() < 0.5:  # It's as a member would have made it.
+                modes = [0o755, 0o775, 0o775] if path in self.folders else [0o644, 0o664, 0o654]
+                permissions.update(mode=rng.choice(modes), group=permissions["user"], acl=None)
         self.label()
 
     def label(self, person=None):
@@ -163,10 +168,42 @@ def check_as_stranger(tree):
         assert (result.returncode, result.stdout) == (whole.returncode, whole.stdout), result
 
 
-def check_tree(rng, tree):
+def check_regrouped(path, before, private):
+    """`before` has the permissions that were drawn for an item that's now in another group."""
+    group_bits, others_bits = before["mode"] >> 3 & 7, before["mode"] & 7
+    assert os.lstat(path).st_gid == SPARE_IDS + 1 and not before["acl"], path
+    assert mode(path) == before["mode"] & 0o1700 | others_bits << 3 and before["mode"] < 0o2000, path
+    assert others_bits & ~group_bits == 0, path
+    assert group_bits == others_bits or private.get(before["group"]) == before["user"], path
+
+
+def check_left_open(tree, files, text):
+    """After the script, each listed item is the highest open one on a weak route, and each weak
+    file has such a route."""
+    listed = [shlex.split(path)[0] for path in re.findall(r"^  (.*): ", text, re.M)]
+    assert len({os.lstat(path).st_ino for path in listed}) == len(listed), text
+    explained = set()
+    for names in files:
+        if tree.count(names) < 2:
+            routes = [[path for path in tree.folders[1:] if name.startswith(f"{path}/")] + [name]
+                      for name in names if len(tree.barriers(name)) < 2]
+            highest = {next(path for path in route if mode(path) & (4 if path in names else 1))
+                       for route in routes}
+            assert highest & set(listed), text
+            explained |= highest
+    assert set(listed) <= explained, text
+    met["left open"] += len(listed)
+
+
+def check_tree(rng, tree, may_regroup):
     groups, users = rng.choice([([1], []), ([1], []), ([1, 2], []), ([], [1]), ([1], [2])])
     options = [f"--team={SPARE_IDS + n}" for n in groups]
     options += [f"--member={SPARE_IDS + n}" for n in users]
+    private = {}  # This has the only user in each such group.
+    if may_regroup := may_regroup and bool(groups):
+        private = {group: rng.choice([group, group, 1]) for group in IDS[1:] if rng.random() < 0.8}
+        options.append(f"--regroup={SPARE_IDS + 1}")
+        options += [f"--private={SPARE_IDS + private[n]}:{SPARE_IDS + n}" for n in private]
     files = [names for names in tree.files if any(name.endswith(".csv") for name in names)]
     if files and rng.random() < 0.3:
         options.append("--sensitive=*.csv")
@@ -182,41 +219,56 @@ def check_tree(rng, tree):
     # The script made just the changes that the report showed.
     changed = []
     for path, permissions in tree.permissions.items():
-        if mode(path) != permissions["mode"]:
+        if os.lstat(path).st_gid != SPARE_IDS + permissions["group"]:
+            assert may_regroup and path != tree.folders[0]
+            check_regrouped(path, permissions, private)
+            comment = f"{permissions['mode']:03o} to {mode(path):03o}, group "
+            comment += f"{SPARE_IDS + permissions['group']} to {SPARE_IDS + 1}"
+            changed.append((os.lstat(path).st_ino, comment))
+            met["regrouped folder" if path in tree.folders else "regrouped file"] += 1
+            met["private group"] += permissions["mode"] >> 3 & 7 != permissions["mode"] & 7
+            permissions.update(mode=mode(path), group=1)
+        elif mode(path) != permissions["mode"]:
             is_last_execute_bit = path not in tree.folders and permissions["mode"] & 0o111 == 0o001
             kept_bits = 0o7771 if is_last_execute_bit else 0o7770
             assert path != tree.folders[0] and mode(path) == permissions["mode"] & kept_bits
-            changed.append((os.lstat(path).st_ino, permissions["mode"], mode(path)))
+            changed.append((os.lstat(path).st_ino, f"{permissions['mode']:03o} to {mode(path):03o}"))
             permissions["mode"] = mode(path)
             met["closed folder" if path in tree.folders else "closed file"] += 1
-    shown = [(os.lstat(shlex.split(path)[0]).st_ino, int(old, 8), int(new, 8)) for path, old, new
-             in re.findall(r"^  chmod o-rwx? (.*)  # (\d+) to (\d+)$", plan, re.M)]
+    shown = [(os.lstat(shlex.split(path)[0]).st_ino, comment) for path, comment
+             in re.findall(r"^  (?:.* && )?chmod o-rwx? (.*)  # (.*)$", plan, re.M)]
     assert sorted(changed) == sorted(shown), plan
 
     for person, before, after in zip(PEOPLE, rights_before, tree.everyones_rights()):
-        if person["user"] in users or set(person["groups"]) & set(groups):
+        is_as_said = all(private.get(n, person["user"]) == person["user"] for n in person["groups"])
+        if is_as_said and (person["user"] in users or set(person["groups"]) & set(groups)):
             assert after == before, f"{person} is on the team, and lost a right"
         assert all(new & ~old == 0 for old, new in zip(before, after)), f"{person} gained a right"
 
     left = tree.at_risk(files)
     met["leftover"] += len(left)
     assert f"That leaves {len(files) - len(left)} of {len(files)} sensitive" in plan
-    check_listed(tree, plan, left)
+    at_risk, _, left_open = plan.partition("\nLeft open:\n")
+    check_listed(tree, at_risk, left)
+    if may_regroup:
+        check_left_open(tree, files, left_open)
+    else:
+        assert not left_open
     assert "  no changes\n" in check_survey(tree, files, options)
 
 
 kernel.skip_unless_available()
-for seed in map(int, sys.argv[1:] or range(150)):
+for seed in map(int, sys.argv[1:] or range(270)):
     # Unlike the working folder, /tmp has no closed folder above it to add to the counts.
     with tempfile.TemporaryDirectory(dir="/tmp") as folder:
         os.chmod(folder, 0o755)
         seeded = random.Random(seed)
         try:
-            check_tree(seeded, Tree(seeded, folder))
+            check_tree(seeded, Tree(seeded, folder, seed >= 150), seed >= 150)
         except AssertionError as error:
             raise AssertionError(f"the tree with seed {seed} failed") from error
 
 # The draws have to go on reaching each kind of case.
 kinds = ["exit code 0", "exit code 1", "gap", "ranked folder", "closed folder", "closed file",
-         "leftover"]
+         "leftover", "regrouped folder", "regrouped file", "private group", "left open"]
 assert sys.argv[1:] or all(met[kind] >= 10 for kind in kinds), met

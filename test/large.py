@@ -55,5 +55,12 @@ for build in [wide, many_links, many_symbolic_links, deep]:
         assert f" {tally}\n" in result.stdout, result.stdout[:500]
         assert result.stdout.count("chmod o-rwx") == changes, build.__name__
         assert "Still at risk" not in result.stdout, build.__name__
+
+        # Another team can only be let in as others, so the top and the same items are regrouped.
+        os.chmod(top, 0o755)
+        command = [os.environ["PROGRAM"], top, "--team", "54321", "--regroup", "54321"]
+        result = subprocess.run(command, capture_output=True, text=True, timeout=60)
+        assert result.stdout.count("chgrp") == changes + 1, build.__name__
+        assert "Still at risk" not in result.stdout, build.__name__
     finally:
         subprocess.run(["rm", "-rf", top], check=True)
