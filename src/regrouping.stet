@@ -98,7 +98,10 @@ pub fn Regrouping.folder_obstacle(self, tree: Tree, team: [Member], folder: Fold
 
 // Returns none if the file can be regrouped.
 pub fn Regrouping.file_obstacle(self, tree: Tree, team: [Member], file: File) -> Obstacle? {
-  claim if result is none { is_fit(file.permissions, self) }
+  claim if result is none {
+    is_fit(file.permissions, self) and (file.permissions.mode & 0o111) != 0o010
+  }
+
   claim every person: Person, right: Right {
     if result is none
         and is_on(team, person)
@@ -116,4 +119,29 @@ pub fn Regrouping.file_obstacle(self, tree: Tree, team: [Member], file: File) ->
   // Root may be on the team, and can only run a file that has an execute bit.
   if (file.permissions.mode & 0o111) == 0o010 { return :last_execute_bit }
   @lacking_private(file.permissions)
+}
+
+// Before it closes an item, the script cuts the group's bits down to those of others, and then
+// changes the group. Wherever it stops, nobody has gained a right, and if --private is true, nobody
+// has lost one.
+pub proof fn halfway_is_safe(
+  before: Permissions,
+  halfway: Permissions,
+  regrouping: Regrouping,
+  person: Person,
+  right: Right,
+) {
+  require is_fit(before, regrouping)
+  require halfway.user == before.user, halfway.acl == before.acl
+  require halfway.mode == before.mode / 64 * 64 + before.mode % 8 * 8 + before.mode % 8
+  claim if allows(halfway, person, right) { allows(before, person, right) }
+  claim if file_allows(halfway, person, right) { file_allows(before, person, right) }
+  claim if is_as_said(regrouping, person) {
+    allows(halfway, person, right) == allows(before, person, right)
+  }
+
+  // `file_obstacle` rules out a file whose only execute bit is its group's.
+  claim if is_as_said(regrouping, person) and (before.mode & 0o111) != 0o010 {
+    file_allows(halfway, person, right) == file_allows(before, person, right)
+  }
 }
