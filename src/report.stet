@@ -8,6 +8,7 @@ import ./regrouping { Obstacle, Regrouping }
 import ./risks
 import ./scan { Scan }
 import ./team { Member }
+import ./tightening { Tightening }
 import ./tree { File, Folder, Name, Stamp, Tree }
 
 // How much of each list to show. Only `:all` lists the files that have enough barriers.
@@ -61,19 +62,19 @@ pub fn script(found: Scan, plan: Plan, team_name: Str) -> Text {
 }
 
 // One change of a plan. The path is absolute, so no command can take it for an option.
-data Change { path: Text, stamp: Stamp, now: Permissions, after: Permissions }
+data Change { path: Text, stamp: Stamp, kind: Tightening, now: Permissions, after: Permissions }
 
 fn commands(tree: Tree, plan: Plan, command: fn(Change) -> Text) -> List<Text> {
-  folders = plan.changes.folders.keys().map(at => {
+  folders = plan.changes.folders.map((at, kind) => {
     Folder { stamp, permissions, .. } = tree.folders[at]
     after = plan.after.folders[at].permissions
-    command(Change { path: tree.folder_path(at), stamp, now: permissions, after })
+    command(Change { path: tree.folder_path(at), stamp, kind, now: permissions, after })
   })
 
-  files = plan.changes.files.keys().map(at => {
+  files = plan.changes.files.map((at, kind) => {
     File { names, stamp, permissions, .. } = tree.files[at]
     after = plan.after.files[at].permissions
-    command(Change { path: tree.name_path(names[0]), stamp, now: permissions, after })
+    command(Change { path: tree.name_path(names[0]), stamp, kind, now: permissions, after })
   })
 
   folders + files
@@ -83,11 +84,9 @@ fn Change.arguments(self) -> Text {
   "o-{if @after.gives_others(:execute) { "rw" } else { "rwx" }} {quoted(@path)}"
 }
 
-fn Change.is_regrouping(self) -> Bool { @after.group != @now.group }
-
 fn Change.summary(self) -> Text {
   modes = "{octal(@now)} to {octal(@after)}"
-  if @is_regrouping() { "{modes}, group {@now.group} to {@after.group}" } else { modes }
+  if @kind is :regroup(group) { "{modes}, group {@now.group} to {group}" } else { modes }
 }
 
 // The group only changes while its bits are those of others, and the item is only closed after
@@ -95,9 +94,9 @@ fn Change.summary(self) -> Text {
 fn plain_command(change: Change) -> Text {
   path = quoted(change.path)
   var steps = List<Text>()
-  if change.is_regrouping() {
+  if change.kind is :regroup(group) {
     if change.now.group_bits() != change.now.others_bits() { steps.push("chmod g=o {path}") }
-    steps.push("chgrp +{change.after.group} {path}")
+    steps.push("chgrp +{group} {path}")
   }
 
   steps.push("chmod {change.arguments()}")
@@ -108,7 +107,7 @@ fn plain_command(change: Change) -> Text {
 fn checked_command(change: Change) -> Text {
   Change { path, stamp, now, .. } = change
   identity = "{u64.wrap(stamp.device)}:{u64.wrap(stamp.inode)} {stamp.changed}"
-  if change.is_regrouping() {
+  if change.kind is :regroup(_) {
     "checked_regroup {quoted(path)}  {change.summary()}  {now.user} {identity}"
   } else {
     "checked_chmod {change.arguments()}  {change.summary()}  {now.user}:{now.group} {identity}"
