@@ -78,3 +78,4 @@
 - A regrouping first cuts the group's bits down to those of others, then changes the group, and then
   closes the item. The script goes on from any of those stages, and skips an item that's in any other
   state or has gained an ACL. It has to open the item, so an owner who can't read it has to ask root.
+- Linux drops a program's file capabilities when its group changes. The plan doesn't look for those.

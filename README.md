@@ -2,8 +2,7 @@
 
 A Linux command that counts how many separate mode changes stand between each file in a tree and
 being readable by everyone. It ranks the folders whose accidental opening would expose the most, and
-proposes a short list of `chmod` commands that gives each file a second barrier. It changes nothing
-itself.
+proposes a short list of commands that gives each file a second barrier. It changes nothing itself.
 
 A *barrier* is a folder that others can't enter, or a file that they can't read. The folders above
 the tree count too. Each hard link is a route, and a file's protection is that of its weakest one.
@@ -51,7 +50,7 @@ It also skips a setgid item unless it's run by root or by someone in the item's 
 would clear that bit too. Mind that if you type the report's plain `chmod` commands yourself.
 
 Its check can't see:
-- a changed ACL.
+- a changed ACL on an item that it only closes.
 - a swap in the last instant before the `chmod`. That could close the wrong item, but not open it.
 - changes to other items, such as a new file or hard link, or a new group or mode on a folder further
   up. Survey again afterwards.
@@ -61,13 +60,16 @@ Its check can't see:
 | Option | Meaning |
 |-|-|
 | `--team GROUP`, `--member USER` | Who has to keep their access, by name or number. Both can be repeated. Anyone who is left out, such as a backup account, may lose theirs |
+| `--regroup GROUP` | Let the plan give files and folders to this group, which has to be a `--team` group |
+| `--private USER:GROUP` | Your word that USER is the only one in GROUP, by names or numbers. It needs `--regroup`, and can be repeated |
 | `--sensitive PATTERN` | Survey only the files that match, such as `'*.csv'` or `payroll/`. It can be repeated |
 | `-n N`, `--all` | Show the first N of each list (10 by default), or list everything, including the safe files |
 | `--script` | Print just the plan, as a bash script |
 
 It exits with 0 if every sensitive file has two barriers now, 1 if any has fewer or an unknown
 number, 2 for an error, and 3 if anything is listed under "Not surveyed". Run it as someone who can
-list every folder. A million files take about 4 seconds and 370 MB.
+list every folder. A million files take 2 to 4 seconds and 380 MB, and about twice as long with
+`--regroup`.
 
 That list has what couldn't be read or changed meanwhile, and each symbolic link that finally leads
 to a regular file or a folder outside the tree, or can't be looked up. A link's target isn't surveyed
@@ -77,6 +79,29 @@ own path, which counts as that pattern's match.
 It doesn't see routes through mounts outside the tree or through network shares, or any access
 control other than modes and POSIX ACLs. A place in the tree where a single file is mounted is a
 route, but never one of its links. If the system's list of mounts can't be read, every file is unknown.
+
+## Regrouping
+
+If members' folders are in their own groups, the team gets in as "others", and those folders can't be
+closed. With `--regroup`, the plan may give such a file or folder to the team's group. The group gets
+the bits that others had, and others lose theirs. That counts as one change:
+
+    chgrp +62000 /srv/comp/ann && chmod o-rwx /srv/comp/ann  # 755 to 750, group 61001 to 62000
+
+An item is only regrouped if nobody gains a right and nobody on the team loses one. So a 775 folder
+needs `--private` for its owner and group, as anyone else in that group would lose the right to write.
+That option is refused if the account files or another `--private` put someone else in the group. An
+item that's setuid or setgid, or has an ACL, is never regrouped. To look for ACLs, the survey opens the
+files that others can read, but reads none.
+
+For each route that still can't get two barriers, the list "Left open" has the highest open item in the
+tree that can't be changed, and the reason.
+
+The script regroups an item only if it's run by root, or by the item's owner while in the new group. It
+can be stopped anywhere, and a second run finishes the job. It holds the item open and changes it
+through /proc/self/fd, so nothing that's swapped in meanwhile is changed. At worst it opens that for
+reading, and if it's a pipe, waits until you stop it. The report's plain commands go by name, so use
+the script if anyone else can rename things. 2,000 regroupings take about 14 seconds.
 
 ## How sure it is
 
@@ -91,39 +116,49 @@ route, but never one of its links. If the system's list of mounts can't be read,
   the names that were found.
 - The number beside a folder is exactly how many files its opening would expose. The ranking is in
   order, and has each folder that would expose any once, and no other.
-- The plan only clears the bits for others, which gives nobody a right. It changes no folder that's
-  above the tree or was met twice.
+- The plan only closes or regroups items, and changes nothing else about them.
 - The files still at risk are just those that lack two barriers after the plan or have unseen names,
   each once and with its count. So the number that are left safe is exact.
 - A survey that finishes exits with 3 just when the walk reported a gap that `--sensitive` kept, and
   otherwise with 0 just when every sensitive file is known to have two barriers. One that fails exits
   with 2.
 
-**Checked on every run:** no change in the plan takes a right from anyone on the team, whatever other
-groups they're in. The check is proved against the model of Linux's rules in src/linux.stet. It's
-also proved that the team then reads the same files, and that a file's unread ACL can't make a safe
-change unsafe.
+**Checked on every run,** by a check that's proved against the model of Linux's rules in src/linux.stet:
+- No change in the plan gives anyone a right, even if `--private` is untrue.
+- None takes a right from anyone on the team, whatever other groups they're in, so long as `--private`
+  is true.
+- None is to a folder that's above the tree or was met twice.
+- An item is only regrouped with `--regroup`, and to that group. It isn't setuid or setgid, the survey
+  looked for an ACL and found none, and its group has just the bits that others have, or more if
+  `--private` covers it.
+
+It's also proved that the team then reads the same files, that a file's unread ACL can't make closing
+it unsafe, and that at the halfway stages of a regrouping nobody has gained a right, or lost one if
+`--private` is true. That the script goes through just those stages is only tested.
 
 **Enforced by the build:** it can't change a file, and only the modules for /etc/group, /etc/passwd
 and the list of mounts can read a file's contents.
 
 **Tested against the kernel,** if the tests run as root and /tmp has ACLs, and skipped otherwise:
 - test/model.stet compares the model with Linux on 3,000 drawn trees, with ACLs and for root too.
-- test/drawn.py draws 150 real trees and checks the counts, routes, tally, ranking and exit code. It
-  runs each plan's script, compares the rights of 32 people before and after, and surveys again.
+- test/drawn.py draws 270 real trees and checks the counts, routes, tally, ranking and exit code. It
+  runs each plan's script, compares the rights of 32 people before and after, and surveys again. About
+  a hundred of the plans may regroup.
+- test/regroup.py kills the script before each command of a regrouping, and swaps the item there.
 - test/stale.py moves, links, remakes and relabels things in 250 trees after their survey, and checks
   just what the script then changes, names and exits with.
 
-None changes to another user. The first two give the files the test's own ids where the person's
-would be, and ask access(2) with no capabilities. So someone in several groups is tried as one group
-with several ACL entries. An owner who runs the script is played by root with no capabilities and a
-made-up `id`.
+None changes to another user. To find someone's rights, they give the files the test's own ids where
+the person's would be, and ask access(2) with no capabilities. So someone in several groups is tried as
+one group with several ACL entries. An owner who runs the script is played by root with a made-up `id`,
+and for setgid items with no capabilities.
 
 **Only tested:** reading the tree and its ACLs, noticing what can't be read (also on a failing disk)
 or changes during the survey, where symbolic links lead (test/links.py checks 600 drawn trees
-against the kernel), patterns, account names, that each step is given the right tree, team and
-patterns, and the printed report and script. Finding which names are mounts is tested too, but only
+against the kernel), patterns, account names, the refusals of `--regroup` and `--private`, that each
+step is given the right tree, team, options and patterns, that what can be closed isn't regrouped,
+"Left open", and the printed report and script. Finding which names are mounts is tested too, but only
 with made-up metadata and lists, as are folders that are mounted twice. The search for the plan is
 tested too: that it does as well as every change that passes the check would, that it protects a
-tree that's in the team's group, and that no shorter list does as well if there are no hard links.
-With hard links, the list is short but may not be the shortest.
+tree that's in the team's group or its members' private ones, and that no shorter list does as well if
+there are no hard links. With hard links, the list is short but may not be the shortest.
