@@ -29,18 +29,26 @@ fn file_after(permissions: Permissions, change: Tightening?) -> Permissions {
   if change is some(:close) { permissions.closed_file() } else { folder_after(permissions, change) }
 }
 
+// This doesn't call the two functions above, so that a slip in them can't pass.
 pub spec fn is_result_of(after: Tree, before: Tree, changes: Changes) -> Bool {
   after.folders.size == before.folders.size
     and after.files.size == before.files.size
     and (every at, folder in before.folders {
-      after.folders[at] == Folder {
-        ..folder,
-        permissions: folder_after(folder.permissions, changes.folders.get(at)),
+      after.folders[at] == match changes.folders.get(at) {
+        none => folder
+        some(:close) => Folder { ..folder, permissions: folder.permissions.closed() }
+        some(:regroup(group)) => Folder {
+          ..folder,
+          permissions: folder.permissions.regrouped(group),
+        }
       }
     })
     and every at, file in before.files {
-      after.files[at]
-        == File { ..file, permissions: file_after(file.permissions, changes.files.get(at)) }
+      after.files[at] == match changes.files.get(at) {
+        none => file
+        some(:close) => File { ..file, permissions: file.permissions.closed_file() }
+        some(:regroup(group)) => File { ..file, permissions: file.permissions.regrouped(group) }
+      }
     }
 }
 
