@@ -1,9 +1,8 @@
 # Notes
 
 ## Open questions about the spec
-- **Does a folder's default ACL count as "an ACL" for `--regroup`?** It does here, as `ls -l` marks
-  both alike. It only shapes what's made in the folder later, so regrouping one would be safe, and
-  would protect more files.
+- **May a FOLDER be given twice, or be inside another?** It may here. What they share is surveyed once,
+  the heading names each as it was given, and a pattern is read from the top of each, the inner one too.
 
 ## Rules that must always hold
 1. A file is never shown as safer than its weakest route, and a folder that anyone can enter is
@@ -19,8 +18,15 @@
 9. Wherever the script stops, even in the middle of an item, nobody has gained any access, and running
    it again finishes the job.
 10. Swapping one item for another while the script runs, even in the last instant, opens nothing.
+11. The order of the folders changes neither a file's protection nor the exit code.
 
 ## Other rules
+- The tree is all of the FOLDERs, and each is a top. They're surveyed in the order given, and a folder
+  that's above several of them is ranked once, for all of their files.
+- Every FOLDER is opened before any is surveyed, and the error names the first that can't be. One that
+  can't be listed or entered is an error too, even if it's inside another.
+- A folder that couldn't be opened, on the way from one FOLDER down to another, is listed as not
+  surveyed, and otherwise counts as above the tree.
 - There's no plan until `--team` or `--member` names the team, since a guess could lock people out.
 - Every regular file in the tree is sensitive, unless `--sensitive` picks some.
 - If the team itself depends on the bits for "others", its access beats a second barrier, and the
@@ -29,36 +35,37 @@
   If that fails, it isn't regrouped, but still counts as surveyed. Its ACL's entries are never used, so
   one that the team reads by its own ACL can be listed as at risk though it could be closed.
 - Only regular files are surveyed. A symbolic link isn't a route, and the walk follows none unless
-  it's on the way to the top. The survey enters other disks that are mounted in the tree.
+  it's on the way to a top. The survey enters other disks that are mounted in the tree.
 - A link that leads into the tree, to nothing, round a loop, or to a device, a pipe or a socket isn't
   mentioned. A chain that's too long for Linux to follow counts as a loop. A link whose own path or
   target's has 4,096 bytes or more can't be looked up, and is listed.
-- A target is in the tree if its real path is. So a link to a surveyed file's hard link or mount
-  elsewhere is listed.
+- A target is in the tree if its real path is in any FOLDER. So a link to a surveyed file's hard link or
+  mount elsewhere is listed.
 - "Everyone" is someone who owns nothing on the route and is in none of its groups. A group counts as
   closed however many people are in it.
 - A file is also unknown if it changed between the sightings of two of its names, or has more names
   than links, not counting mounts. If the list of mounts can't be read, every file is unknown, and the
   report says why.
-- A place counts as a mount if /proc/self/mountinfo has it before the walk or after it, even if a later
-  mount hides it. So a file that's mounted over its own name is unknown.
+- A place counts as a mount if /proc/self/mountinfo has it before the first walk or after the last, even
+  if a later mount hides it. So a file that's mounted over its own name is unknown.
 - A folder in which anything is added, removed or renamed while the survey runs is listed as not
   surveyed, since a file may have been missed. So a busy tree exits with 3, even for a temporary file.
-  The survey tells by the folder's change time, so it's only as exact as the disk's. If the top's path
-  leads somewhere else as it starts, that's an error.
+  That holds until the last FOLDER is done. The survey tells by the folder's change time, so it's only
+  as exact as the disk's. If a top's path leads somewhere else when its turn comes, that's an error.
 - An unknown file's found routes are still shown, ranked and planned for. The plan also closes or
   regroups the file itself if that's safe, as no other barrier is sure to be on its unseen routes.
 - A file that's already exposed isn't counted in any folder's ranking.
-- Patterns are written as in a .gitignore at the top, without `!`, and case matters. One matching
-  name makes a file sensitive. A pattern that matches no file is an error, even if it matches a link
-  to a folder or a link into the tree.
+- Patterns are written as in a .gitignore at each top, without `!`, and case matters. One matching
+  name makes a file sensitive. A pattern that matches no file in any FOLDER is an error, even if it
+  matches a link to a folder or a link into the tree.
 - The plan changes the highest folders that it safely can, which may also hide files that aren't
   sensitive. It never changes an owner, a folder above the tree or one that's mounted twice, and only
   changes a group with `--regroup`. It regroups a higher folder sooner than close a lower one.
 - An item is regrouped only if everyone on the team who can get to it is its owner, or is sure to be in
   the new group. It's never regrouped if it can be closed as it is, is setuid or setgid, has an ACL, or
   gives others a right that its group lacks. If its group has a right that others lack, `--private` has
-  to name its owner and its group. That's all that `--private` is used for.
+  to name its owner and its group. That's all that `--private` is used for. A folder's default ACL
+  counts as an ACL.
 - `--private` is refused if anyone else has the group as their own in /etc/passwd, is listed for it in
   /etc/group, or is given it by another `--private`. A listed name that /etc/passwd lacks counts as
   someone else.
