@@ -76,15 +76,9 @@ fn permissions_of(found: Metadata, acl_search: AclSearch) -> Permissions {
   Permissions { mode: u16(found.mode), user: u32(found.user), group: u32(found.group), acl_search }
 }
 
-// Returns the new folder's position, for adding what's in it.
-pub fn Collector.add_folder(
-  edit self,
-  parent: Size?,
-  name: Str,
-  found: Metadata,
-  acl: [Grant] = [],
-  acl_search: AclSearch = :unknown,
-) -> Size {
+// Returns the new folder's position, for adding what's in it. It's above the tree until it's
+// entered.
+pub fn Collector.add_folder(edit self, parent: Size?, name: Str, found: Metadata) -> Size {
   claim result == (old @folders).size and (old @folders).is_prefix_of(@folders)
   claim @folder_ids == (old @folder_ids) + [Identity { device: found.device, inode: found.inode }]
   claim @folders.size == result + 1
@@ -93,15 +87,35 @@ pub fn Collector.add_folder(
     and @folders[result].permissions.mode == found.mode
     and @folders[result].permissions.user == found.user
     and @folders[result].permissions.group == found.group
-    and @folders[result].permissions.acl == acl
-    and @folders[result].permissions.acl_search == acl_search
+    and not @folders[result].is_in_tree
     and @folders[result].stamp
       == Stamp { device: found.device, inode: found.inode, changed: found.changed }
 
-  permissions = Permissions { ..permissions_of(found, acl_search), acl }
-  @folders.push(Folder { name, parent, permissions, stamp: stamp_of(found) })
+  permissions = permissions_of(found, :unknown)
+  @folders.push(Folder { name, parent, permissions, stamp: stamp_of(found), is_in_tree: false })
   @folder_ids.push(identity_of(found))
   @folders.size - 1
+}
+
+// Makes the folder a part of the tree. That takes its ACL, since a plan may then rely on it.
+pub fn Collector.enter(edit self, at: Size, acl: [Grant] = [], acl_search: AclSearch = :unknown) {
+  claim @folders.size == (old @folders).size and @folder_ids == old @folder_ids
+  claim every each, folder in old @folders {
+    @folders[each]
+      == if each == at {
+        Folder {
+          ..folder,
+          permissions: Permissions { ..folder.permissions, acl, acl_search },
+          is_in_tree: true,
+        }
+      } else {
+        folder
+      }
+  }
+
+  edit folder = @folders[at]
+  folder.permissions = Permissions { ..folder.permissions, acl, acl_search }
+  folder.is_in_tree = true
 }
 
 pub fn Collector.add_file(
@@ -207,9 +221,8 @@ fn distinct_links(names: [Name], folder_ids: [Identity], mounted: Set<Name>) -> 
   links.size
 }
 
-// `top` is the position of the folder that the survey was asked for. `mounted` has the names where
-// something is mounted, and is none if that couldn't be found out.
-pub fn Collector.finish(take self, top: Size, mounted: Set<Name>?) -> Tree {
+// `mounted` has the names where something is mounted, and is none if that couldn't be found out.
+pub fn Collector.finish(take self, mounted: Set<Name>?) -> Tree {
   claim are_joined(result.files, old @sightings)
 
   // A file is known just when it was the same at each sighting, and every link that it had was met.
@@ -230,12 +243,12 @@ pub fn Collector.finish(take self, top: Size, mounted: Set<Name>?) -> Tree {
         >= seen.version.links
   }
 
-  // A folder is as it was added, and is in scope unless it's above the top or was met twice.
+  // A folder is as it was added, and is in scope unless it's above the tree or was met twice.
   claim result.folders.size == (old @folders).size
   claim every at, folder in old @folders {
     result.folders[at] == Folder {
       ..folder,
-      is_in_scope: at >= top and (old @folder_ids).count_of((old @folder_ids)[at]) == 1,
+      is_in_scope: folder.is_in_tree and (old @folder_ids).count_of((old @folder_ids)[at]) == 1,
     }
   }
 
@@ -250,7 +263,7 @@ pub fn Collector.finish(take self, top: Size, mounted: Set<Name>?) -> Tree {
 
   var folders = take @folders
   for at, edit folder in folders {
-    folder.is_in_scope = at >= top and mounts.get(@folder_ids[at]) == 1
+    folder.is_in_scope = folder.is_in_tree and mounts.get(@folder_ids[at]) == 1
   }
 
   mounted_names = mounted else Set()

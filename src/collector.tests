@@ -26,7 +26,7 @@ test "a file is known only if every one of its links was found" {
   names = each(1..4)
   var collector = with_root()
   for n in 0..names { collector.add_file(0, "name {n}", found(7, links: 3)) }
-  files = collector.finish(0, Set()).files
+  files = collector.finish(Set()).files
   expect files.size == 1 and files[0].names.size == names
   expect files[0].has_unseen_names == (names < 3)
 }
@@ -35,7 +35,7 @@ test "the same inode number on another disk is another file" {
   var collector = with_root()
   collector.add_file(0, "a", found(7, links: 2))
   collector.add_file(0, "b", found(7, links: 2, device: 2))
-  expect collector.finish(0, Set()).files.map(file => file.has_unseen_names) == [true, true]
+  expect collector.finish(Set()).files.map(file => file.has_unseen_names) == [true, true]
 }
 
 test "a link that's met through two mounts is two routes, but only one link" {
@@ -46,7 +46,7 @@ test "a link that's met through two mounts is two routes, but only one link" {
     collector.add_file(folder, "pay", found(7, links))
   }
 
-  files = collector.finish(0, Set()).files
+  files = collector.finish(Set()).files
   expect files[0].names.size == 2 and files[0].has_unseen_names == (links == 2)
 }
 
@@ -60,7 +60,7 @@ test "a place where a file is mounted is a route, but none of its links" {
   var collector = with_root()
   for path in paths { collector.add_file(0, path[1..], found(7, links)) }
   mounted = collector.names_at(["/", "/mount", "/elsewhere/a"])
-  files = collector.finish(0, mounted).files
+  files = collector.finish(mounted).files
   expect files[0].names.size == paths.size and files[0].has_unseen_names == not is_known
 }
 
@@ -68,17 +68,18 @@ test "a file that changed between two of its names is unknown" {
   var collector = with_root()
   collector.add_file(0, "before", found(7, links: 2))
   collector.add_file(0, "after", found(7, links: 2, changed: 1))
-  expect collector.finish(0, Set()).files[0].has_unseen_names
+  expect collector.finish(Set()).files[0].has_unseen_names
 }
 
-test "a folder is in scope unless it's above the top or mounted twice" {
+test "a folder is in scope unless it's above the tree or mounted twice" {
   var collector = with_root()
   top = collector.add_folder(0, "top", found(2))
+  collector.enter(top)
   for (name, inode) in [("a", 3), ("b", 4), ("a again", 3)] {
-    _ = collector.add_folder(top, name, found(inode))
+    collector.enter(collector.add_folder(top, name, found(inode)))
   }
 
-  expect collector.finish(top, Set()).folders.map(folder => folder.is_in_scope)
+  expect collector.finish(Set()).folders.map(folder => folder.is_in_scope)
     == [false, true, false, true, false]
 }
 
@@ -110,7 +111,7 @@ test "a file is unknown just when a link is outside the tree, however the rest a
     }
   }
 
-  files = collector.finish(0, Set()).files
+  files = collector.finish(Set()).files
   expect files.sum(file => file.names.size) == met.size
   for (name, link) in met {
     file = files.first_where(file => file.names.has(name)) else panic("a name was lost")

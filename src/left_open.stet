@@ -14,8 +14,8 @@ pub data OpenItem { item: Item, obstacle: Obstacle }
 data Route { best: Size = 0, highest: Size? = none }
 
 // Returns, for each route that can't get two barriers, the highest open item in the tree that can't
-// be changed. Each is there once, with the folders first. `top` is the position of the tree's top.
-pub fn left_open(tree: Tree, top: Size, team: [Member], regrouping: Regrouping) -> List<OpenItem> {
+// be changed. Each is there once, with the folders first.
+pub fn left_open(tree: Tree, team: [Member], regrouping: Regrouping) -> List<OpenItem> {
   var routes = List<Route>(), obstacles = Map<Size, Obstacle>()
   for at, folder in tree.folders {
     var route = if folder.parent is some(parent) { routes[parent] } else { Route {} }
@@ -24,7 +24,7 @@ pub fn left_open(tree: Tree, top: Size, team: [Member], regrouping: Regrouping) 
           and not can_close_folder(tree, team, folder)
           and regrouping.folder_obstacle(tree, team, folder) is some(obstacle) {
         obstacles[at] = obstacle
-        if at >= top and route.highest is none { route.highest = at }
+        if folder.is_in_tree and route.highest is none { route.highest = at }
       } else {
         route.best += 1
       }

@@ -10,11 +10,11 @@ fn comp_team() -> List<Member> { [Member { user: none, groups: [comp] }] }
 // The root is above the tree and open, and the top is closed. Then come these folders.
 fn items_in(folders: [Folder], files: [File]) -> List<Item> {
   above: List<Folder> = [
-    Folder { ..folder(none, 0o755), is_in_scope: false },
+    Folder { ..folder(none, 0o755), is_in_tree: false, is_in_scope: false },
     folder(0, 0o770, 0, comp),
   ]
   tree = Tree { folders: above + folders, files }
-  left_open(tree, 1, comp_team(), Regrouping { group: comp }).map(open => open.item)
+  left_open(tree, comp_team(), Regrouping { group: comp }).map(open => open.item)
 }
 
 test "only the highest folder is listed, once, and only if nothing below it will do" {
@@ -69,7 +69,7 @@ test "matches climbing every route" (
       if names.first() is some(name) { expected_files.push(:file(name)) }
     }
 
-    found = left_open(tree, 0, team, regrouping).map(open => open.item)
+    found = left_open(tree, team, regrouping).map(open => open.item)
     expect found == expected_folders.keys().sorted().map(at => Item.folder(at)) + expected_files
 
     // So no weak file goes unexplained.

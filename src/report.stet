@@ -142,7 +142,7 @@ fn leftover_list(found: Scan, plan: Plan, may_regroup: Bool, detail: Detail) -> 
 }
 
 pub fn left_open_list(found: Scan, team: [Member], regrouping: Regrouping, detail: Detail) -> Text {
-  section("Left open", left_open(found.tree, found.top, team, regrouping), detail, open => {
+  section("Left open", left_open(found.tree, team, regrouping), detail, open => {
     path = match open.item {
       :folder(at) => found.tree.folder_path(at)
       :file(name) => found.tree.name_path(name)
@@ -222,7 +222,7 @@ fn risk_list(found: Scan, detail: Detail) -> Text {
   section(title, risks.ranked(found.tree), detail, risk => {
     path = quoted(found.tree.folder_path(risk.folder))
     mode = octal(found.tree.folders[risk.folder].permissions)
-    place = if risk.folder < found.top { ", above the tree" } else { "" }
+    place = if found.tree.folders[risk.folder].is_in_tree { "" } else { ", above the tree" }
     "{count_column(risk.files)}{path}  (mode {mode}{place})\n"
   })
 }

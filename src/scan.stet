@@ -32,7 +32,7 @@ pub Reason is Shown {
   }
 }
 
-// `top` is the position of the folder that was asked for. Those before it are the ones above it.
+// `top` is the position of the folder that was asked for.
 pub data Scan { tree: Tree, top: Size, gaps: List<Gap>, has_mount_list: Bool }
 
 // Only a plan that may regroup needs `seeks_acls`. Without it, no file in the tree is opened.
@@ -52,7 +52,8 @@ pub fn scan(path: Path, seeks_acls: Bool = false) -> Scan {
   if not folder_at(system.any_path(real_path)).is_same_file(found) { fail io.error(path, :changed) }
   grants = read_acl(folder.handle, found.group) catch reason { fail io.error(path, reason) }
   acl_search: AclSearch = if seeks_acls { search_folder(folder.handle, grants) } else { :unknown }
-  top = collector.add_folder(parent, name else "", found, grants, acl_search)
+  top = collector.add_folder(parent, name else "", found)
+  collector.enter(top, grants, acl_search)
 
   var gaps = List<Gap>(), route: List<Size> = [top]
   file_trees.walk_in(folder, entry => {
@@ -68,12 +69,12 @@ pub fn scan(path: Path, seeks_acls: Bool = false) -> Scan {
     else => none
   }
 
-  tree = collector.finish(top, mounted)
+  tree = collector.finish(mounted)
 
   // A file that was moved may have slipped past the walk, but its folder's stamp shows the move.
   latest = folder_stamps(folder)
-  for at in top..tree.folders.size {
-    if not latest.has(tree.folders[at].stamp) {
+  for at, each in tree.folders {
+    if each.is_in_tree and not latest.has(each.stamp) {
       gaps.push(Gap { path: tree.folder_path(at), reason: :failed(:changed) })
     }
   }
@@ -152,7 +153,9 @@ fn visit(
         :unknown
       }
 
-      route.push(collector.add_folder(parent, name, found, grants, acl_search))
+      at = collector.add_folder(parent, name, found)
+      collector.enter(at, grants, acl_search)
+      route.push(at)
     }
     :file => {
       acl_search: AclSearch = if seeks_acls { search_file(entry, found) } else { :unknown }

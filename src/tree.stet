@@ -14,6 +14,8 @@ pub fn stamp_of(found: Metadata) -> Stamp {
 
 // `parent` is a position in the tree's folders. Only the root of the file system has none.
 //
+// A folder is in the tree if the walk entered it. The rest are above the tree.
+//
 // A plan may only change a folder that's in scope, or rely on it to keep anyone out. That leaves
 // out the folders above the tree, and any that's mounted twice, where a change would show in both
 // places.
@@ -22,6 +24,7 @@ pub data Folder {
   parent: Size?,
   permissions: Permissions,
   stamp: Stamp,
+  is_in_tree: Bool = true,
   is_in_scope: Bool = true,
 }
 
