@@ -6,6 +6,9 @@ import ./tree { File, Folder, Name, Stamp, Tree, stamp_of }
 
 data Identity { device: Int, inode: Int }
 
+// Where a folder is. Only the root has no parent.
+data Place { parent: Size?, name: Text }
+
 // Any link, rename or chmod moves `changed` on.
 data Version { links: Int, changed: system.FileTime }
 
@@ -47,12 +50,19 @@ spec fn has_one_version(sightings: [Sighting], file: Int, version: Version) -> B
 pub type Collector {
   folders: List<Folder> = [],
   folder_ids: List<Identity> = [],
+  folder_positions: Map<Place, Size> = Map(),
   files: List<File> = [],
   file_versions: List<Version> = [],
   file_positions: Map<Identity, Size> = Map(),
   sightings: ProofOnly<List<Sighting>> = proof_only([]),
 }
   claim @folder_ids.size == @folders.size and @file_versions.size == @files.size
+  claim every at, folder in @folders {
+    @folder_positions.get(Place { parent: folder.parent, name: folder.name }) == at
+  }
+  claim every place, at in @folder_positions {
+    at < @folders.size and @folders[at].parent == place.parent and @folders[at].name == place.name
+  }
   claim are_joined(@files, @sightings)
   claim every seen in @sightings { @file_positions.get(seen.identity) == seen.file }
   claim every _, at in @file_positions { at < @files.size }
@@ -76,26 +86,45 @@ fn permissions_of(found: Metadata, acl_search: AclSearch) -> Permissions {
   Permissions { mode: u16(found.mode), user: u32(found.user), group: u32(found.group), acl_search }
 }
 
-// Returns the new folder's position, for adding what's in it. It's above the tree until it's
-// entered.
+// Returns the folder's position, for adding what's in it. It's above the tree until it's entered.
+// One that was added before stays as it was first seen, and another in its place is a failure.
 pub fn Collector.add_folder(edit self, parent: Size?, name: Str, found: Metadata) -> Size {
-  claim result == (old @folders).size and (old @folders).is_prefix_of(@folders)
-  claim @folder_ids == (old @folder_ids) + [Identity { device: found.device, inode: found.inode }]
-  claim @folders.size == result + 1
-    and @folders[result].name == name
-    and @folders[result].parent == parent
-    and @folders[result].permissions.mode == found.mode
-    and @folders[result].permissions.user == found.user
-    and @folders[result].permissions.group == found.group
-    and not @folders[result].is_in_tree
-    and @folders[result].stamp
-      == Stamp { device: found.device, inode: found.inode, changed: found.changed }
+  spec identity = Identity { device: found.device, inode: found.inode }
+  spec is_new = every folder in old @folders { folder.parent != parent or folder.name != name }
+  claim fails == any at, folder in old @folders {
+    folder.parent == parent and folder.name == name and (old @folder_ids)[at] != identity
+  }
 
-  permissions = permissions_of(found, :unknown)
-  @folders.push(Folder { name, parent, permissions, stamp: stamp_of(found), is_in_tree: false })
-  @folder_ids.push(identity_of(found))
-  @folders.size - 1
+  claim if succeeds {
+    @folders[result].name == name and @folders[result].parent == parent
+  }
+
+  claim if not is_new { @folders == old @folders and @folder_ids == old @folder_ids }
+  claim if succeeds and is_new {
+    result == (old @folders).size
+      and (old @folders).is_prefix_of(@folders)
+      and @folder_ids == (old @folder_ids) + [identity]
+      and @folders.size == result + 1
+      and @folders[result].permissions.mode == found.mode
+      and @folders[result].permissions.user == found.user
+      and @folders[result].permissions.group == found.group
+      and not @folders[result].is_in_tree
+      and @folders[result].stamp
+        == Stamp { device: found.device, inode: found.inode, changed: found.changed }
+  }
+
+  at = @folder_positions.get_or_insert(Place { parent, name }, @folders.size)
+  if at == @folders.size {
+    permissions = permissions_of(found, :unknown)
+    @folders.push(Folder { name, parent, permissions, stamp: stamp_of(found), is_in_tree: false })
+    @folder_ids.push(identity_of(found))
+  }
+
+  if @folder_ids[at] != identity_of(found) { fail system.FsError.changed }
+  at
 }
+
+pub fn Collector.has_entered(self, at: Size) -> Bool { @folders[at].is_in_tree }
 
 // Makes the folder a part of the tree. That takes its ACL, since a plan may then rely on it.
 pub fn Collector.enter(edit self, at: Size, acl: [Grant] = [], acl_search: AclSearch = :unknown) {
@@ -157,23 +186,21 @@ pub fn Collector.add_file(
 
 // Returns the name that each of these absolute paths has in a folder that was added, if any.
 pub fn Collector.names_at(self, paths: [Text]) -> Set<Name> {
-  var inner = Map<Name, Size>(), names = Set<Name>()
-  for at, folder in @folders {
-    if folder.parent is some(parent) { inner[Name { folder: parent, text: folder.name }] = at }
-  }
-
+  var names = Set<Name>()
   for path in paths {
-    if name_at(path, inner) is some(name) { names.add(name) }
+    if @name_at(path) is some(name) { names.add(name) }
   }
 
   names
 }
 
-// `inner` has the position of each folder but the root, which is the first.
-fn name_at(path: Str, inner: Map<Name, Size>) -> Name? {
+fn Collector.name_at(self, path: Str) -> Name? {
   steps = path.trim_prefix("/").split('/').list()
-  var folder: Size = 0
-  for text in steps[..steps.size - 1] { folder = try inner.get(Name { folder, text }) }
+  var folder: Size = 0  // The root is the first.
+  for name in steps[..steps.size - 1] {
+    folder = try @folder_positions.get(Place { parent: folder, name })
+  }
+
   Name { folder, text: steps[steps.size - 1] }
 }
 
@@ -250,6 +277,11 @@ pub fn Collector.finish(take self, mounted: Set<Name>?) -> Tree {
       ..folder,
       is_in_scope: folder.is_in_tree and (old @folder_ids).count_of((old @folder_ids)[at]) == 1,
     }
+  }
+
+  // No folder is there twice by one path, however many of the walks passed it.
+  claim every a, first in result.folders, b, second in result.folders {
+    a == b or first.parent != second.parent or first.name != second.name
   }
 
   var mounts = Map<Identity, Int>()

@@ -83,6 +83,18 @@ test "a folder is in scope unless it's above the tree or mounted twice" {
     == [false, true, false, true, false]
 }
 
+test "a folder that's added again stays as it was first seen, and doesn't count as mounted twice" {
+  var collector = with_root()
+  top = collector.add_folder(0, "top", found(2))
+  collector.enter(top)
+  expect collector.add_folder(none, "", found(1)) == 0
+  expect collector.add_folder(0, "top", found(2, changed: 1)) == top
+  expect collector.add_folder(0, "top", found(3)) fails system.FsError.changed
+  folders = collector.finish(Set()).folders
+  expect folders.map(folder => folder.is_in_scope) == [false, true]
+  expect folders[top].stamp == stamp_of(found(2))
+}
+
 type Few = Size where it < 3
 
 // A link that's really on the disk. If it's not in the tree, the walk never meets it.
@@ -102,8 +114,8 @@ test "a file is unknown just when a link is outside the tree, however the rest a
   }
 
   var collector = with_root(), met = List<(Name, Link)>()
-  for folder in List<Size>.filled_by(3, n => n) + second_mounts.map(n => Size(n)) {
-    at = collector.add_folder(0, "mount", found(100 + folder))
+  for mount, folder in List<Size>.filled_by(3, n => n) + second_mounts.map(n => Size(n)) {
+    at = collector.add_folder(0, "mount {mount}", found(100 + folder))
     for link in links.filter(link => link.folder == folder and link.is_in_tree) {
       count = links.count(other => is_same_file(other, link))
       collector.add_file(at, "{link.text}", found(link.inode, count, link.device))

@@ -52,7 +52,10 @@ pub fn scan(path: Path, seeks_acls: Bool = false) -> Scan {
   if not folder_at(system.any_path(real_path)).is_same_file(found) { fail io.error(path, :changed) }
   grants = read_acl(folder.handle, found.group) catch reason { fail io.error(path, reason) }
   acl_search: AclSearch = if seeks_acls { search_folder(folder.handle, grants) } else { :unknown }
-  top = collector.add_folder(parent, name else "", found)
+  top = collector.add_folder(parent, name else "", found) catch reason {
+    fail io.error(path, reason)
+  }
+
   collector.enter(top, grants, acl_search)
 
   var gaps = List<Gap>(), route: List<Size> = [top]
@@ -101,7 +104,9 @@ fn add_folders_above(edit collector: Collector, real_path: Str) -> Size? {
   var parent: Size? = none, so_far = ""
   for name in names[..names.size - 1] {
     so_far.add("{name}/")
-    parent = collector.add_folder(parent, name, folder_at(system.any_path(so_far)))
+    path = system.any_path(so_far)
+    found = folder_at(path)
+    parent = collector.add_folder(parent, name, found) catch reason { fail io.error(path, reason) }
   }
 
   parent
@@ -153,7 +158,11 @@ fn visit(
         :unknown
       }
 
-      at = collector.add_folder(parent, name, found)
+      at = collector.add_folder(parent, name, found) catch reason {
+        fail file_trees.error_at(entry, reason)
+      }
+
+      if collector.has_entered(at) { return :skip }
       collector.enter(at, grants, acl_search)
       route.push(at)
     }
