@@ -49,7 +49,7 @@ const checked_regroup: Str = embed "checked_regroup.bash"
 pub fn script(found: Scan, plan: Plan, team_name: Str) -> Text {
   var lines: List<Text> = [
     "#!/bin/bash",
-    "# Plan for {quoted(found.tree.folder_path(found.top))} that keeps the access of {team_name}.",
+    "# Plan for {top_paths(found)} that keeps the access of {team_name}.",
     "# {outlook(plan)}",
   ]
   if not found.gaps.is_empty() { lines.push("# Part of the tree wasn't surveyed.") }
@@ -173,9 +173,13 @@ fn reason(obstacle: Obstacle, regrouping: Regrouping) -> Text {
 
 fn sensitive_files(count: Int) -> Text { count.with_noun("sensitive file", "sensitive files") }
 
+fn top_paths(found: Scan) -> Text {
+  found.tops.map(at => quoted(found.tree.folder_path(at))).join(", ")
+}
+
 fn heading(found: Scan) -> Text {
   files = sensitive_files(found.tree.files.size)
-  "Survey of {quoted(found.tree.folder_path(found.top))}: {files}\n"
+  "Survey of {top_paths(found)}: {files}\n"
 }
 
 fn tally(protections: [Protection]) -> Text {

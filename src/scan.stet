@@ -32,8 +32,8 @@ pub Reason is Shown {
   }
 }
 
-// `top` is the position of the folder that was asked for.
-pub data Scan { tree: Tree, top: Size, gaps: List<Gap>, has_mount_list: Bool }
+// `tops` has the positions of the folders that were asked for, in that order.
+pub data Scan { tree: Tree, tops: List<Size>, gaps: List<Gap>, has_mount_list: Bool }
 
 // Only a plan that may regroup needs `seeks_acls`. Without it, no file in the tree is opened.
 pub fn scan(path: Path, seeks_acls: Bool = false) -> Scan {
@@ -82,7 +82,7 @@ pub fn scan(path: Path, seeks_acls: Bool = false) -> Scan {
     }
   }
 
-  Scan { tree, top, gaps, has_mount_list: mounted is not none }
+  Scan { tree, tops: [top], gaps, has_mount_list: mounted is not none }
 }
 
 // Returns the stamps of `top` and of the folders below it, apart from any that can't be examined.

@@ -21,7 +21,7 @@ test "reads the folders above the tree, and those in it" {
   found = scan("hr/pay")
   expect List.filled_by(found.tree.folders.size, at => found.tree.folder_path(at))
     == ["/", "/here", "/here/hr", "/here/hr/pay", "/here/hr/pay/a", "/here/hr/pay/b"]
-  expect found.top == 3 and found.gaps.is_empty()
+  expect found.tops == [3] and found.gaps.is_empty()
   expect found.tree.folders[2].permissions.mode == 0o2750
   expect paths_of_files(found)
     == [["/here/hr/pay/a/one"], ["/here/hr/pay/b/two"], ["/here/hr/pay/three"]]
@@ -29,13 +29,13 @@ test "reads the folders above the tree, and those in it" {
 
 test "the root of the file system can be the top" {
   found = scan("/")
-  expect found.top == 0 and paths_of_files(found).has(["/here/hr/pay/three"])
+  expect found.tops == [0] and paths_of_files(found).has(["/here/hr/pay/three"])
 }
 
 test "a top that's named through a symbolic link has the folders above its real place" {
   file_details.make_symlink("hr/pay", "shortcut")
   found = scan("shortcut")
-  expect found.tree.folder_path(found.top) == "/here/hr/pay"
+  expect found.tree.folder_path(found.tops[0]) == "/here/hr/pay"
 }
 
 test "hard links are routes, and symbolic links and pipes are not" {
@@ -100,7 +100,7 @@ test "tells whether a folder has a default ACL, and whether a file has an ACL" {
   found = scan("hr/pay/a", seeks_acls: true)
   expect FileInfo.get_attribute.calls.map(call => Text(call.args.name))
     == ["system.posix_acl_access", "system.posix_acl_default", "system.posix_acl_access"]
-  expect found.tree.folders[found.top].permissions.acl_search == expected
+  expect found.tree.folders[found.tops[0]].permissions.acl_search == expected
   expect found.tree.files[0].permissions.acl_search == expected and found.gaps.is_empty()
 }
 

@@ -1,4 +1,4 @@
-// Picks the sensitive files by patterns, which are written as in a .gitignore at the tree's top.
+// Picks the sensitive files by patterns, which are written as in a .gitignore at each top.
 import glob { GitPattern }
 import ./quoting { quoted }
 import ./scan { Gap, Scan }
@@ -39,7 +39,7 @@ spec fn is_listed(found: Scan, patterns: [Text], gap: Int) -> Bool {
 pub fn keep_sensitive(take found: Scan, patterns: [Text]) -> Scan {
   // Narrowing the survey takes no folder off a route.
   claim if succeeds {
-    result.top == (old found).top and result.tree.folders == (old found).tree.folders
+    result.tops == (old found).tops and result.tree.folders == (old found).tree.folders
   }
 
   // It hides no gap, apart from the links to files that no pattern matches.
@@ -66,11 +66,11 @@ pub fn keep_sensitive(take found: Scan, patterns: [Text]) -> Scan {
   if patterns.is_empty() { return found }
 
   picks = picks_of(found, patterns)
-  Scan { tree, top, gaps, has_mount_list } = take found
+  Scan { tree, tops, gaps, has_mount_list } = take found
   Tree { folders, files } = take tree
   Scan {
     tree: Tree { folders, files: kept(files, picks.files) },
-    top,
+    tops,
     gaps: kept(gaps, picks.gaps),
     has_mount_list,
   }
@@ -141,34 +141,50 @@ fn mark(edit flags: [Bool], positions: [Size]) {
   for position in positions { flags[position] = true }
 }
 
-// `prefix` is a folder's path from the top, with a slash after each name.
+// `prefix` is a folder's path from one top, with a slash after each name.
 data Place { prefix: Text = "", is_matched: Bool = false }
 
-fn Place.matches(self, pattern: GitPattern, name: Str) -> Bool {
-  @is_matched or pattern.matches(@prefix + name, false)
+fn Place.subfolder(self, pattern: GitPattern, name: Str) -> Place {
+  path = @prefix + name
+  Place { prefix: "{path}/", is_matched: @is_matched or pattern.matches(path, true) }
+}
+
+fn is_match(places: [Place], pattern: GitPattern, name: Str) -> Bool {
+  places.any(place => place.is_matched or pattern.matches(place.prefix + name, false))
+}
+
+// Returns, for each folder, its place below each top that it's in. One top may be inside another.
+fn places_of(found: Scan, pattern: GitPattern) -> List<List<Place>> {
+  tops = Set.of(found.tops)
+  var places = List<List<Place>>()
+  for at, folder in found.tree.folders {
+    var own: List<Place> = if folder.parent is some(parent) {
+      places[parent].map(above => above.subfolder(pattern, folder.name))
+    } else {
+      []
+    }
+
+    if tops.has(at) { own.push(Place {}) }
+    places.push(own)
+  }
+
+  places
 }
 
 // The positions of the files that a pattern matches, and of the gaps that are links to files.
 data Matches { files: List<Size> = [], gaps: List<Size> = [] }
 
 fn matches_of(found: Scan, pattern: GitPattern) -> Matches {
-  var places = List.filled(found.top + 1, Place {})
-  for folder in found.tree.folders[found.top + 1..] {
-    above = places[folder.parent else panic("a folder below the top has a parent")]
-    path = above.prefix + folder.name
-    is_matched = above.is_matched or pattern.matches(path, true)
-    places.push(Place { prefix: "{path}/", is_matched })
-  }
-
+  places = places_of(found, pattern)
   var matches = Matches {}
   for at, file in found.tree.files {
-    if file.names.any(name => places[name.folder].matches(pattern, name.text)) {
+    if file.names.any(name => is_match(places[name.folder], pattern, name.text)) {
       matches.files.push(at)
     }
   }
 
   for at, gap in found.gaps {
-    if gap.reason is :link_to_file(_, link) and places[link.folder].matches(pattern, link.text) {
+    if gap.reason is :link_to_file(_, link) and is_match(places[link.folder], pattern, link.text) {
       matches.gaps.push(at)
     }
   }

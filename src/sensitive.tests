@@ -64,11 +64,31 @@ fn drawn_scan(drawn_folders: [(u8, Word)], drawn_files: [DrawnNames]) -> Scan {
     }),
   })
 
-  Scan { tree: Tree { folders, files }, top: 2, gaps: [], has_mount_list: true }
+  Scan { tree: Tree { folders, files }, tops: [2], gaps: [], has_mount_list: true }
 }
 
-fn model_picks(tree: Tree, pattern: DrawnPattern, each: File) -> Bool {
-  each.names.any(name => pattern.picks(tree.name_path(name).split('/').list()[3..]))
+fn is_below(tree: Tree, at: Size, top: Size) -> Bool {
+  at == top or (tree.folders[at].parent is some(parent) and is_below(tree, parent, top))
+}
+
+fn model_picks(found: Scan, pattern: DrawnPattern, each: File) -> Bool {
+  tree = found.tree
+  each.names.any(name => found.tops.any(top => {
+    depth = tree.folder_path(top).split('/').count()
+    is_below(tree, name.folder, top)
+      and pattern.picks(tree.name_path(name).split('/').list()[depth..])
+  }))
+}
+
+fn expect_model_picks(found: Scan, patterns: DrawnPatterns) {
+  files = found.tree.files
+  texts = patterns.map(pattern => pattern.written())
+  if patterns.all(pattern => files.any(each => model_picks(found, pattern, each))) {
+    expect keep_sensitive(found, texts).tree.files
+      == files.filter(each => patterns.any(pattern => model_picks(found, pattern, each)))
+  } else {
+    expect keep_sensitive(found, texts) fails PatternError.unmatched(_)
+  }
 }
 
 test "picks the files that a plain matcher does" (
@@ -76,15 +96,18 @@ test "picks the files that a plain matcher does" (
   files: [DrawnNames],
   patterns: DrawnPatterns,
 ) {
-  found = drawn_scan(folders, files)
-  tree = found.tree
-  texts = patterns.map(pattern => pattern.written())
-  if patterns.all(pattern => tree.files.any(each => model_picks(tree, pattern, each))) {
-    expect keep_sensitive(found, texts).tree.files
-      == tree.files.filter(each => patterns.any(pattern => model_picks(tree, pattern, each)))
-  } else {
-    expect keep_sensitive(found, texts) fails PatternError.unmatched(_)
-  }
+  expect_model_picks(drawn_scan(folders, files), patterns)
+}
+
+test "reads a pattern from each top, even one that's inside another or is given twice" (
+  folders: [(u8, Word)],
+  files: [DrawnNames],
+  patterns: DrawnPatterns,
+  more_tops: [u8],
+) {
+  var found = drawn_scan(folders, files)
+  for place in more_tops.first_items(3) { found.tops.push(2 + place % (folders.size + 1)) }
+  expect_model_picks(found, patterns)
 }
 
 // If the `!` were ignored, this would survey just the files that it was meant to leave out.
