@@ -102,7 +102,7 @@ fn run(options: Options) -> Outcome {
 
   team = accounts.read_team(options.team, options.member)
   regrouping = accounts.read_regrouping(options.regroup, options.team, options.private)
-  whole = scan(options.folder.path(), seeks_acls: regrouping is not none)
+  whole = scan([options.folder.path()], seeks_acls: regrouping is not none)
   found = keep_sensitive(whole, options.sensitive)
   counts = protections(found.tree)
   io.with_stdout(add => add(output(options, team, regrouping, found, counts)))

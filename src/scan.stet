@@ -1,4 +1,4 @@
-// Reads the modes of a tree, and of the folders above it. It reads no file in it.
+// Reads the modes of the tree in one or more folders, and of those above. It reads no file in it.
 import file_details
 import file_trees { WalkAction, WalkEntry }
 import io
@@ -35,38 +35,30 @@ pub Reason is Shown {
 // `tops` has the positions of the folders that were asked for, in that order.
 pub data Scan { tree: Tree, tops: List<Size>, gaps: List<Gap>, has_mount_list: Bool }
 
+// A folder that was asked for. It stays open until the end, so that no other can take its place.
+data Top { path: Path, real_path: Text, folder: io.Folder }
+
+// What all the walks of one scan share. `top_paths` has each top's real path, with no final slash.
+data Survey { top_paths: Set<Text>, seeks_acls: Bool }
+
 // Only a plan that may regroup needs `seeks_acls`. Without it, no file in the tree is opened.
-pub fn scan(path: Path, seeks_acls: Bool = false) -> Scan {
+pub fn scan(paths: [Path], seeks_acls: Bool = false) -> Scan {
   claim if not seeks_acls { search_file never called }
 
-  // A symbolic link on the way isn't a route of its own, so go by where the folder really is.
-  real_path = real_path_of(path)
-  folder = io.Folder.open_to_read(path)
-  var collector = Collector()
-  parent = add_folders_above(edit collector, real_path)
-  (_, name) = real_path.cut_last('/')
-  found = file_details.metadata_of(folder)
-  first_points = mounts.read_points()
-
-  // Each lookup so far went its own way, so make sure that they were all about this one folder.
-  if not folder_at(system.any_path(real_path)).is_same_file(found) { fail io.error(path, :changed) }
-  grants = read_acl(folder.handle, found.group) catch reason { fail io.error(path, reason) }
-  acl_search: AclSearch = if seeks_acls { search_folder(folder.handle, grants) } else { :unknown }
-  top = collector.add_folder(parent, name else "", found) catch reason {
-    fail io.error(path, reason)
-  }
-
-  collector.enter(top, grants, acl_search)
-
-  var gaps = List<Gap>(), route: List<Size> = [top]
-  file_trees.walk_in(folder, entry => {
-    visit(edit collector, edit gaps, edit route, real_path, seeks_acls, entry) catch e {
-      gaps.push(Gap { path: path_of(entry, real_path), reason: :failed(e.reason) })
-      :skip
-    }
+  // A symbolic link on the way isn't a route of its own, so go by where each folder really is.
+  opened = paths.map(path => Top {
+    path,
+    real_path: real_path_of(path),
+    folder: io.Folder.open_to_read(path),
   })
 
-  // A mount changes no stamp, so count those from both before the walk and after it.
+  top_paths = Set.of(opened.map(top => Text(top.real_path.trim_suffix("/"))))
+  survey = Survey { top_paths, seeks_acls }
+  first_points = mounts.read_points()
+  var collector = Collector(), gaps = List<Gap>(), tops = List<Size>()
+  for top in opened { tops.push(walk(edit collector, edit gaps, survey, top)) }
+
+  // A mount changes no stamp, so count those from both before the walks and after them.
   mounted = match (first_points, mounts.read_points()) {
     (some(before), some(after)) => some(collector.names_at(before + after))
     else => none
@@ -74,28 +66,63 @@ pub fn scan(path: Path, seeks_acls: Bool = false) -> Scan {
 
   tree = collector.finish(mounted)
 
-  // A file that was moved may have slipped past the walk, but its folder's stamp shows the move.
-  latest = folder_stamps(folder)
-  for at, each in tree.folders {
-    if each.is_in_tree and not latest.has(each.stamp) {
+  // A file that was moved may have slipped past the walks, but its folder's stamp shows the move.
+  // It may have gone from one top to another, so none is checked until all have been walked.
+  var latest = Set<Stamp>()
+  for top in opened { add_folder_stamps(edit latest, top.folder) }
+  for at, folder in tree.folders {
+    if folder.is_in_tree and not latest.has(folder.stamp) {
       gaps.push(Gap { path: tree.folder_path(at), reason: :failed(:changed) })
     }
   }
 
-  Scan { tree, tops: [top], gaps, has_mount_list: mounted is not none }
+  Scan { tree, tops, gaps, has_mount_list: mounted is not none }
 }
 
-// Returns the stamps of `top` and of the folders below it, apart from any that can't be examined.
-fn folder_stamps(top: io.Folder) -> Set<Stamp> {
-  var stamps = Set.of([stamp_of(file_details.metadata_of(top))])
+// Adds the top and what's in it, apart from what an earlier walk entered. Returns its position.
+fn walk(edit collector: Collector, edit gaps: List<Gap>, survey: Survey, top: Top) -> Size {
+  Top { path, real_path, folder } = top
+  parent = add_folders_above(edit collector, real_path)
+  (_, name) = real_path.cut_last('/')
+  found = file_details.metadata_of(folder)
+
+  // Each lookup so far went its own way, so make sure that they were all about this one folder.
+  if not folder_at(system.any_path(real_path)).is_same_file(found) { fail io.error(path, :changed) }
+  at = collector.add_folder(parent, name else "", found) catch reason {
+    fail io.error(path, reason)
+  }
+
+  if collector.has_entered(at) { return at }
+
+  grants = read_acl(folder.handle, found.group) catch reason { fail io.error(path, reason) }
+  acl_search: AclSearch = if survey.seeks_acls {
+    search_folder(folder.handle, grants)
+  } else {
+    :unknown
+  }
+
+  collector.enter(at, grants, acl_search)
+
+  var route: List<Size> = [at]
+  file_trees.walk_in(folder, entry => {
+    visit(edit collector, edit gaps, edit route, survey, real_path, entry) catch e {
+      gaps.push(Gap { path: path_of(entry, real_path), reason: :failed(e.reason) })
+      :skip
+    }
+  })
+
+  at
+}
+
+// Adds the stamps of `top` and of the folders below it, apart from any that can't be examined.
+fn add_folder_stamps(edit stamps: Set<Stamp>, top: io.Folder) {
+  stamps.add(stamp_of(file_details.metadata_of(top)))
   file_trees.walk_in(top, entry => {
     if entry.event is not :found(:folder) { return :skip }
     found = file_trees.metadata_of(entry) catch _ { return :skip }
     stamps.add(stamp_of(found else return :skip))
     :enter
   })
-
-  stamps
 }
 
 // Returns the position of the last one, or none if `real_path` is the root.
@@ -127,8 +154,8 @@ fn visit(
   edit collector: Collector,
   edit gaps: List<Gap>,
   edit route: List<Size>,
+  survey: Survey,
   top_path: Str,
-  seeks_acls: Bool,
   entry: WalkEntry,
 ) -> WalkAction {
   listed_kind = match entry.event {
@@ -152,7 +179,7 @@ fn visit(
         fail file_trees.error_at(entry, reason)
       }
 
-      acl_search: AclSearch = if seeks_acls {
+      acl_search: AclSearch = if survey.seeks_acls {
         search_folder(opened.handle, grants)
       } else {
         :unknown
@@ -167,7 +194,7 @@ fn visit(
       route.push(at)
     }
     :file => {
-      acl_search: AclSearch = if seeks_acls { search_file(entry, found) } else { :unknown }
+      acl_search: AclSearch = if survey.seeks_acls { search_file(entry, found) } else { :unknown }
       collector.add_file(parent, name, found, acl_search)
     }
     // Following a symbolic link takes the same permissions as its target's own route, so it only
@@ -175,7 +202,7 @@ fn visit(
     :link => {
       path = path_of(entry, top_path)
       link = Name { folder: parent, text: name }
-      if link_reason(system.any_path(path), link, found, top_path) is some(reason) {
+      if link_reason(system.any_path(path), link, found, survey) is some(reason) {
         gaps.push(Gap { path, reason })
       }
     }
@@ -186,9 +213,9 @@ fn visit(
 }
 
 // Returns why the symbolic link at `path` is a gap, if it is one. `found` is what the walk met.
-fn link_reason(path: Path, link: Name, found: Metadata, top_path: Str) -> Reason? {
+fn link_reason(path: Path, link: Name, found: Metadata, survey: Survey) -> Reason? {
   FileInfo.forget_causes()
-  reason = way_out(path, link, top_path) catch e {
+  reason = way_out(path, link, survey) catch e {
     // A loop and a long name are both `:invalid`, so only the system's own error tells them apart.
     match FileInfo.take_cause(e.reason)?.name() {
       some("ELOOP") => none
@@ -203,12 +230,19 @@ fn link_reason(path: Path, link: Name, found: Metadata, top_path: Str) -> Reason
 }
 
 // Returns none unless the link finally leads to a regular file or a folder outside the tree.
-fn way_out(path: Path, link: Name, top_path: Str) -> Reason? {
+fn way_out(path: Path, link: Name, survey: Survey) -> Reason? {
   kind = try file_details.metadata(path, follow: true)?.kind
   if kind is not (:file | :folder) { return none }
   target = real_path_of(path)
-  if "{target}/".starts_with("{top_path.trim_suffix("/")}/") { return none }
+  if survey.covers(target) { return none }
   if kind is :file { :link_to_file(target, link) } else { :link_to_folder(target) }
+}
+
+// Whether this is one of the tops, or is below one.
+fn Survey.covers(self, real_path: Str) -> Bool {
+  var part = real_path
+  while not @top_paths.has(part) { part = part[..part.find_last('/') else return false] }
+  true
 }
 
 fn real_path_of(path: Path) -> Text {
