@@ -11,23 +11,28 @@ import ./scan { Scan, scan }
 import ./sensitive { keep_sensitive }
 import ./team { Member }
 
-// Counts the mode changes between each file in FOLDER and being readable by everyone. It changes
-// nothing. Exits with 0 if every sensitive file has two barriers, 1 if not, 2 for an error, and 3
-// if part of the tree couldn't be surveyed, changed meanwhile, or is a link that leads out of it.
+type Folders = List<cli.File> where it.size > 0
+
+// Counts the mode changes between each file in the FOLDERs and being readable by everyone. It
+// changes nothing. They're surveyed as one tree, so to settle a hard or symbolic link that leads
+// elsewhere, add that folder too. Exits with 0 if every sensitive file has two barriers, 1 if not,
+// 2 for an error, and 3 if part of the tree couldn't be surveyed, changed meanwhile, or is a link
+// that leads out of it.
 data Options {
-  folder: cli.File,
-  team: List<Text>,       // plan for everyone in this group to keep their access
-  member: List<Text>,     // plan for this user to keep their access
-  regroup: Text?,         // let the plan give files and folders to this --team group
-  private: List<Text>,    // take it that this user is the only one in this group
-  sensitive: List<Text>,  // survey only the files that match, as in .gitignore (default: all)
-  limit: Size = 10,       // show the first N entries of each list
-  all: Bool,              // list everything, including the files that have two barriers
-  script: Bool,           // print just the plan, as a bash script
+  folders: Folders,
+  team: List<Text>,     // plan for everyone in this group to keep their access
+  member: List<Text>,   // plan for this user to keep their access
+  regroup: Text?,       // let the plan give files and folders to this --team group
+  private: List<Text>,  // take it that this user is the only one in this group
+  // survey only the files that match, as in a .gitignore in each FOLDER (default: all)
+  sensitive: List<Text>,
+  limit: Size = 10,  // show the first N entries of each list
+  all: Bool,         // list everything, including the files that have two barriers
+  script: Bool,      // print just the plan, as a bash script
 } where not script or team.size + member.size > 0, "--script needs --team or --member"
 
 Options is cli.Cli {
-  folder as "FOLDER",
+  folders as "FOLDER",
   team as "--team GROUP",
   member as "--member USER",
   regroup as "--regroup GROUP",
@@ -102,7 +107,8 @@ fn run(options: Options) -> Outcome {
 
   team = accounts.read_team(options.team, options.member)
   regrouping = accounts.read_regrouping(options.regroup, options.team, options.private)
-  whole = scan([options.folder.path()], seeks_acls: regrouping is not none)
+  paths = options.folders.map(folder => folder.path())
+  whole = scan(paths, seeks_acls: regrouping is not none)
   found = keep_sensitive(whole, options.sensitive)
   counts = protections(found.tree)
   io.with_stdout(add => add(output(options, team, regrouping, found, counts)))

@@ -425,6 +425,69 @@ test "a --regroup or a --private that can't be right is refused" with scenarios 
   })
 }
 
+test "a folder or a pattern that's wrong for all of the folders is refused" with scenarios {
+  (arguments, complaint) = each(
+    ("comp archive --team 62000", "\"archive\": no such file or folder"),
+    ("comp exports/bank.xlsx --team 62000 --script", "\"exports/bank.xlsx\": it isn't a folder"),
+    (
+      "comp exports --sensitive /2027.csv --sensitive /bank.xlsx --sensitive *.ods",
+      "--sensitive '*.ods' matches no file",
+    ),
+    ("comp exports --sensitive exports/bank.xlsx", "--sensitive exports/bank.xlsx matches no file"),
+  )
+  files: List<(Str, [u8])> = [("comp/2027.csv", "id,pay\n"), ("exports/bank.xlsx", "x\n")]
+  scenarios.run(main, autostart: false, files: files, () => {
+    expect run_command(arguments)
+      == CommandResult { exit_code: 2, stderr: "one-mistake: {complaint}\n" }
+  })
+}
+
+test "several folders get one report, whose lists are each cut once" with scenarios {
+  expected = """
+    Survey of '/srv/hr/pay exports', /srv/hr/comp: 4 sensitive files
+            0  readable by everyone now
+            3  one mistake from exposed
+            1  behind two or more barriers
+            0  with unknown protection
+
+    Files with fewer than two barriers:
+            1  '/srv/hr/pay exports/bank.csv'  (only barrier: /srv/hr)
+               also /srv/hr/comp/pay/2027.csv  (only barrier: /srv/hr)
+      ... and 2 more (--all lists them)
+
+    Folders whose opening would expose the most files:
+            3  /srv/hr  (mode 750, above the tree)
+
+    Plan that keeps the access of group comp:
+      chmod o-rwx '/srv/hr/pay exports'  # 755 to 750
+      chmod o-rwx /srv/hr/comp  # 755 to 750
+    That leaves 4 of 4 sensitive files behind two or more barriers.
+
+    """
+  with_tree(() => {
+    write_file("/srv/hr/pay exports/tax.csv", "")
+    link("/srv/hr/comp/pay/2027.csv", "/srv/hr/pay exports/bank.csv")
+    symlink("../pay exports", "/srv/hr/comp/out")
+    give_to_comp("/srv/hr/comp")
+    give_to_comp("/srv/hr/pay exports")
+    command = "/srv/hr/comp/out /srv/hr/comp --team comp"
+    expect run_command("{command} -n 1") == CommandResult { exit_code: 1, stdout: expected }
+    expect run_command("{command} --script").stdout.starts_with(
+      "#!/bin/bash\n# Plan for '/srv/hr/pay exports', /srv/hr/comp that keeps the access of group comp.\n"
+    )
+  })
+}
+
+test "a folder that's inside another isn't above the tree, and isn't counted twice" with scenarios {
+  folders = each("/srv/hr/comp /srv", "/srv /srv/hr/comp", "/srv /srv")
+  with_tree(() => {
+    give_to_comp("/srv/hr/comp")
+    (heading, rest) = run_command("{folders} --team comp").stdout.cut('\n')
+    expect heading == "Survey of {folders.replace(" ", ", ")}: 4 sensitive files"
+    expect rest == run_command("/srv --team comp").stdout.cut('\n').1
+  })
+}
+
 test "a reader that goes away ends the tool with 141" with scenarios {
   with_tree(() => {
     process = start_command("/srv")
@@ -558,4 +621,29 @@ test "a link out of the tree isn't missed when its path changes during the surve
     during = survey_during("/srv/hr/comp", each(1..=most_operations), () => change.apply())
     expect during.exit_code is 2 | 3 or during == run_command("/srv/hr/comp")
   })
+}
+
+test "an exposed file that's moved between two folders doesn't leave an all-clear" with scenarios {
+  folders = each("/srv/www /srv/site", "/srv/site /srv/www")
+  change = each(
+    Edit.move("/srv/www/index.html", "/srv/site/index.html"),
+    Edit.swap("/srv/www", "/srv/site"),
+  )
+  with_tree(() => {
+    main_host().run_function(() => io.make_folders("/srv/site"))
+    during = survey_during(folders, each(1..=most_operations), () => change.apply())
+    expect during.exit_code is 2 | 3
+      or (during.exit_code == 1 and during.stdout.contains("index.html  (no barrier)"))
+  })
+}
+
+test "a change between the walks of two nested folders gives no mixed report" with scenarios {
+  folders = each("/srv/hr/comp/pay /srv/hr", "/srv/hr /srv/hr/comp/pay")
+  change = each(
+    Edit.move("/srv/hr/comp", "/srv/hr/z"),
+    Edit.swap("/srv/hr/comp/pay", "/srv/www"),
+    Edit.swap("/srv/hr", "/srv/www"),
+    Edit.chmod("/srv/hr/comp", 0o700),
+  )
+  with_tree(() => expect_no_mixed_report("{folders} --all", change))
 }
