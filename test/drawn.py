@@ -1,7 +1,7 @@
 #!/usr/bin/env python3
 """Draws real trees, checks what the program prints against the kernel, runs the plan's script,
-and surveys again. From seed 150 on, the plan may regroup. To repeat one tree, give its seed as
-an argument."""
+and surveys again. For seeds 150 to 329, the plan may regroup, and from 270 on, the tree is in
+several folders. To repeat one tree, give its seed as an argument."""
 import collections
 import itertools
 import os
@@ -25,20 +25,27 @@ met = collections.Counter()
 
 
 class Tree:
-    """A drawn tree on the disk, and one folder above it. Each file is a list of its names."""
+    """A drawn tree on the disk, and the folders above it. Each file is a list of its names."""
 
-    def __init__(self, rng, base, may_regroup):
-        self.top = f"{base}/above/top"
-        self.folders = [f"{base}/above", self.top]
+    def __init__(self, rng, base, may_regroup, has_several_tops):
+        self.above, self.tops = [f"{base}/above"], [f"{base}/above/top"]
+        if has_several_tops:
+            self.above.append(f"{base}/above/far")
+            self.tops += rng.sample([f"{base}/above/top2", f"{base}/above/far/top", f"{base}/top"], 2)
+        self.inside = list(self.tops)
         for at in range(rng.randrange(7)):
-            self.folders.append(f"{rng.choice(self.folders[1:])}/dir {at}")
+            self.inside.append(f"{rng.choice(self.inside)}/dir {at}")
+        self.folders = self.above + self.inside
         for folder in self.folders:
             os.mkdir(folder)
-        os.symlink(self.top, f"{rng.choice(self.folders[1:])}/shortcut.csv")
+        os.symlink(self.tops[0], f"{rng.choice(self.inside)}/shortcut.csv")
+        if has_several_tops:
+            self.tops += rng.choices(self.inside, k=rng.randrange(3))  # These overlap the others.
+            rng.shuffle(self.tops)
 
         self.files, self.outside = [], {}
         for at in range(rng.randrange(1, 7)):
-            names = [f"{rng.choice(self.folders[1:])}/it's{at}-{link}.{rng.choice(['csv', 'txt'])}"
+            names = [f"{rng.choice(self.inside)}/it's{at}-{link}.{rng.choice(['csv', 'txt'])}"
                      for link in range(rng.choice([1, 1, 2, 3]))]
             open(names[0], "w").close()
             if rng.random() < 0.1:
@@ -97,7 +104,7 @@ def mode(path):
 
 
 def survey(tree, options, **how):
-    command = [os.environ["PROGRAM"], tree.top, "--all", *options]
+    command = [os.environ["PROGRAM"], *tree.tops, "--all", *options]
     return subprocess.run(command, capture_output=True, text=True, timeout=60, **how)
 
 
@@ -130,7 +137,8 @@ def check_survey(tree, files, options):
     exposed = tree.exposed(files)
     assert exposed == [names for names in files if tree.count(names) == 0]
     heading, *tally = report.splitlines()[:5]
-    assert heading.startswith(f"Survey of {tree.top}: {len(files)} sensitive file")
+    tops = ", ".join(map(shlex.quote, tree.tops))
+    assert heading.startswith(f"Survey of {tops}: {len(files)} sensitive file")
     shown = [tree.shown_count(names) for names in files]
     safe = len(files) - len(tree.at_risk(files))
     expected = [shown.count("0"), shown.count("1"), safe, shown.count("unknown")]
@@ -145,11 +153,11 @@ def check_survey(tree, files, options):
         before = mode(folder)
         os.chmod(folder, before | 0o007)
         if gain := len(tree.exposed(files)) - len(exposed):
-            risks.append((gain, folder, before))
+            risks.append((gain, folder, before, folder in tree.above))
             met["ranked folder"] += 1
         os.chmod(folder, before)
-    ranking = [(int(gain), shlex.split(path)[0], int(octal, 8))
-               for gain, path, octal in re.findall(r"^ +(\d+)  (.*)  \(mode (\d+)", report, re.M)]
+    ranking = [(int(gain), shlex.split(path)[0], int(octal, 8), bool(above)) for gain, path, octal, above
+               in re.findall(r"^ +(\d+)  (.*)  \(mode (\d+)(, above the tree)?", report, re.M)]
     assert sorted(ranking) == sorted(risks), report
     assert [risk[0] for risk in ranking] == sorted((risk[0] for risk in risks), reverse=True)
     return plan
@@ -157,15 +165,28 @@ def check_survey(tree, files, options):
 
 def check_as_stranger(tree):
     """Someone who can't see everything is never given a report that passes for a whole one."""
-    rights = kernel.rights(tree.folders[1:])
+    rights = kernel.rights(tree.inside)
     result, whole = survey(tree, [], preexec_fn=kernel.give_up_capabilities), survey(tree, [])
     if result.returncode == 2:
-        assert rights[0] & 5 != 5 and result.stdout == "", result
+        assert any(digit & 5 != 5 for digit in kernel.rights(tree.tops)) and result.stdout == "", result
     elif result.returncode == 3:
         assert any(digit & 5 != 5 for digit in rights) and "Not surveyed" in result.stdout, result
         met["gap"] += 1
     else:
         assert (result.returncode, result.stdout) == (whole.returncode, whole.stdout), result
+
+
+def check_other_order(tree, files, options):
+    """Checks one order of the folders, and leaves them in the opposite one. That changes no count
+    and no exit code, even for a stranger."""
+    def strangers_view():
+        result = survey(tree, options, preexec_fn=kernel.give_up_capabilities)
+        return result.returncode, result.stdout.splitlines()[1:5]
+
+    check_survey(tree, files, options)
+    first = strangers_view()
+    tree.tops.reverse()
+    assert strangers_view() == first
 
 
 def check_regrouped(path, before, private):
@@ -177,16 +198,27 @@ def check_regrouped(path, before, private):
     assert group_bits == others_bits or private.get(before["group"]) == before["user"], path
 
 
-def check_left_open(tree, files, text):
-    """After the script, each listed item is the highest open one on a weak route, and each weak
-    file has such a route."""
+def can_change(tree, folder, options):
+    """Whether the plan would change this open top for the sake of a file that needs only that."""
+    with tempfile.NamedTemporaryFile(dir=folder, suffix=".probe"):
+        options = [each for each in options if not each.startswith("--sensitive")]
+        report = survey(tree, options + ["--sensitive=*.probe"]).stdout
+    return f"chmod o-rwx {shlex.quote(folder)}  #" in report
+
+
+def check_left_open(tree, files, options, text):
+    """After the script, each listed item is the highest open one on a weak route that can't be
+    changed, and each weak file has such a route."""
     listed = [shlex.split(path)[0] for path in re.findall(r"^  (.*): ", text, re.M)]
     assert len({os.lstat(path).st_ino for path in listed}) == len(listed), text
     explained = set()
     for names in files:
         if tree.count(names) < 2:
-            routes = [[path for path in tree.folders[1:] if name.startswith(f"{path}/")] + [name]
+            routes = [[path for path in tree.inside if name.startswith(f"{path}/")] + [name]
                       for name in names if len(tree.barriers(name)) < 2]
+            # A top that could be changed stays open if the file is exposed through another anyway.
+            if len({route[0] for route in routes}) > 1 and tree.count(names) == 0:
+                routes = [route[can_change(tree, route[0], options):] for route in routes]
             highest = {next(path for path in route if mode(path) & (4 if path in names else 1))
                        for route in routes}
             assert highest & set(listed), text
@@ -211,6 +243,8 @@ def check_tree(rng, tree, may_regroup):
         files = tree.files
 
     check_as_stranger(tree)
+    if len(tree.tops) > 1:
+        check_other_order(tree, files, options)
     plan = check_survey(tree, files, options)
     rights_before = tree.everyones_rights()
     script = survey(tree, options + ["--script"]).stdout
@@ -220,7 +254,7 @@ def check_tree(rng, tree, may_regroup):
     changed = []
     for path, permissions in tree.permissions.items():
         if os.lstat(path).st_gid != SPARE_IDS + permissions["group"]:
-            assert may_regroup and path != tree.folders[0]
+            assert may_regroup and path not in tree.above
             check_regrouped(path, permissions, private)
             comment = f"{permissions['mode']:03o} to {mode(path):03o}, group "
             comment += f"{SPARE_IDS + permissions['group']} to {SPARE_IDS + 1}"
@@ -231,7 +265,7 @@ def check_tree(rng, tree, may_regroup):
         elif mode(path) != permissions["mode"]:
             is_last_execute_bit = path not in tree.folders and permissions["mode"] & 0o111 == 0o001
             kept_bits = 0o7771 if is_last_execute_bit else 0o7770
-            assert path != tree.folders[0] and mode(path) == permissions["mode"] & kept_bits
+            assert path not in tree.above and mode(path) == permissions["mode"] & kept_bits
             changed.append((os.lstat(path).st_ino, f"{permissions['mode']:03o} to {mode(path):03o}"))
             permissions["mode"] = mode(path)
             met["closed folder" if path in tree.folders else "closed file"] += 1
@@ -251,20 +285,21 @@ def check_tree(rng, tree, may_regroup):
     at_risk, _, left_open = plan.partition("\nLeft open:\n")
     check_listed(tree, at_risk, left)
     if may_regroup:
-        check_left_open(tree, files, left_open)
+        check_left_open(tree, files, options, left_open)
     else:
         assert not left_open
     assert "  no changes\n" in check_survey(tree, files, options)
 
 
 kernel.skip_unless_available()
-for seed in map(int, sys.argv[1:] or range(270)):
+for seed in map(int, sys.argv[1:] or range(390)):
     # Unlike the working folder, /tmp has no closed folder above it to add to the counts.
     with tempfile.TemporaryDirectory(dir="/tmp") as folder:
         os.chmod(folder, 0o755)
         seeded = random.Random(seed)
         try:
-            check_tree(seeded, Tree(seeded, folder, seed >= 150), seed >= 150)
+            regroups = 150 <= seed < 330
+            check_tree(seeded, Tree(seeded, folder, regroups, seed >= 270), regroups)
         except AssertionError as error:
             raise AssertionError(f"the tree with seed {seed} failed") from error
 

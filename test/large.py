@@ -1,5 +1,6 @@
 #!/usr/bin/env python3
-"""Surveys a wide tree, files with many links, and a tree that's deeper than a path can name."""
+"""Surveys a wide tree, files with many links, and a tree that's deeper than a path can name. The
+top's subfolders are also given as FOLDERs of their own."""
 import os
 import subprocess
 import tempfile
@@ -55,6 +56,11 @@ for build in [wide, many_links, many_symbolic_links, deep]:
         assert f" {tally}\n" in result.stdout, result.stdout[:500]
         assert result.stdout.count("chmod o-rwx") == changes, build.__name__
         assert "Still at risk" not in result.stdout, build.__name__
+
+        # Naming up to a thousand of the folders in it too changes only the heading.
+        inner = sorted(entry.path for entry in os.scandir(top) if entry.is_dir())[:1_000]
+        again = subprocess.run(command + inner, capture_output=True, text=True, timeout=60)
+        assert again.stdout.splitlines()[1:] == result.stdout.splitlines()[1:], build.__name__
 
         # Another team can only be let in as others, so the top and the same items are regrouped.
         os.chmod(top, 0o755)
