@@ -6,6 +6,7 @@ proposes a short list of commands that gives each file a second barrier. It chan
 
 A *barrier* is a folder that others can't enter, or a file that they can't read. The folders above
 the tree count too. Each hard link is a route, and a file's protection is that of its weakest one.
+The *tree* is the folder that you give it, or all of them if you give several.
 
 ## Running it
 
@@ -62,7 +63,7 @@ Its check can't see:
 | `--team GROUP`, `--member USER` | Who has to keep their access, by name or number. Both can be repeated. Anyone who is left out, such as a backup account, may lose theirs |
 | `--regroup GROUP` | Let the plan give files and folders to this group, which has to be a `--team` group |
 | `--private USER:GROUP` | Your word that USER is the only one in GROUP, by names or numbers. It needs `--regroup`, and can be repeated |
-| `--sensitive PATTERN` | Survey only the files that match, such as `'*.csv'` or `payroll/`. It can be repeated |
+| `--sensitive PATTERN` | Survey only the files that match, such as `'*.csv'` or `payroll/`, from the top of each folder. It can be repeated |
 | `-n N`, `--all` | Show the first N of each list (10 by default), or list everything, including the safe files |
 | `--script` | Print just the plan, as a bash script |
 
@@ -74,11 +75,32 @@ list every folder. A million files take 2 to 4 seconds and 380 MB, and about twi
 That list has what couldn't be read or changed meanwhile, and each symbolic link that finally leads
 to a regular file or a folder outside the tree, or can't be looked up. A link's target isn't surveyed
 or planned for. With `--sensitive`, a link to a file is listed only if a pattern matches the link's
-own path, which counts as that pattern's match.
+own path, which counts as that pattern's match. To settle a link, survey the folder that it leads to
+as well, as "Several folders" shows.
 
 It doesn't see routes through mounts outside the tree or through network shares, or any access
 control other than modes and POSIX ACLs. A place in the tree where a single file is mounted is a
 route, but never one of its links. If the system's list of mounts can't be read, every file is unknown.
+
+## Several folders
+
+If a file is unknown because it has a hard link elsewhere, or a symbolic link is listed because it leads
+elsewhere, add that other folder to the command:
+
+    tmp/one-mistake /srv/comp /srv/exports --team comp
+
+They're surveyed in that order, as one tree, with one report, one plan or script and one exit code. The
+order changes neither a file's protection nor the exit code.
+- A file with names in several of them is one file, with all those routes. It's known if all its links
+  were found.
+- A symbolic link from one into another isn't listed. Its target is surveyed under its own name, so
+  that's the one that a `--sensitive` pattern has to match.
+- A pattern is read from the top of each folder, so `/bank.csv` matches /srv/exports/bank.csv, and
+  `exports/bank.csv` doesn't. It's an error only if it matches nothing in any of them.
+- The other options apply to the whole run, so `-n` cuts each list once.
+- A folder may be inside another, or be given twice. Nothing is counted twice.
+- If one is missing or isn't a folder, the survey names it, prints no report and exits with 2. Each is
+  held open until the end, so the same happens if there are more than `ulimit -Hn` allows.
 
 ## Regrouping
 
@@ -109,6 +131,7 @@ the script if anyone else can rename things. 2,000 regroupings take about 14 sec
 - Two names are joined just when they have the same device and inode, and none is lost or made up.
   A file has a known count just when it was the same at each sighting and all its links were met,
   not counting the names that are given as mounts. Without that list, no file has one.
+- A folder that several walks report, with the same name in the same parent, is recorded once.
 - `--sensitive` keeps just the files that a pattern matched, with all their names, and hides nothing
   that wasn't surveyed, apart from links to files that no pattern matched. Which files and links a
   pattern matches is only tested.
@@ -127,7 +150,7 @@ the script if anyone else can rename things. 2,000 regroupings take about 14 sec
 - No change in the plan gives anyone a right, even if `--private` is untrue.
 - None takes a right from anyone on the team, whatever other groups they're in, so long as `--private`
   is true.
-- None is to a folder that's above the tree or was met twice.
+- None is to a folder that's above the tree or was met by two paths.
 - An item is only regrouped with `--regroup`, and to that group. It isn't setuid or setgid, the survey
   looked for an ACL and found none, and its group has just the bits that others have, or more if
   `--private` covers it.
@@ -141,9 +164,10 @@ and the list of mounts can read a file's contents.
 
 **Tested against the kernel,** if the tests run as root and /tmp has ACLs, and skipped otherwise:
 - test/model.stet compares the model with Linux on 3,000 drawn trees, with ACLs and for root too.
-- test/drawn.py draws 270 real trees and checks the counts, routes, tally, ranking and exit code. It
+- test/drawn.py draws 390 real trees and checks the counts, routes, tally, ranking and exit code. It
   runs each plan's script, compares the rights of 32 people before and after, and surveys again. About
-  a hundred of the plans may regroup.
+  140 of the plans may regroup. 120 of the trees are in several folders, which may overlap, and are
+  surveyed in two orders.
 - test/regroup.py kills the script before each command of a regrouping, and swaps the item there.
 - test/stale.py moves, links, remakes and relabels things in 250 trees after their survey, and checks
   just what the script then changes, names and exits with.
@@ -153,12 +177,13 @@ the person's would be, and ask access(2) with no capabilities. So someone in sev
 one group with several ACL entries. An owner who runs the script is played by root with a made-up `id`,
 and for setgid items with no capabilities.
 
-**Only tested:** reading the tree and its ACLs, noticing what can't be read (also on a failing disk)
-or changes during the survey, where symbolic links lead (test/links.py checks 600 drawn trees
-against the kernel), patterns, account names, the refusals of `--regroup` and `--private`, that each
-step is given the right tree, team, options and patterns, that what can be closed isn't regrouped,
-"Left open", and the printed report and script. Finding which names are mounts is tested too, but only
-with made-up metadata and lists, as are folders that are mounted twice. The search for the plan is
-tested too: that it does as well as every change that passes the check would, that it protects a
-tree that's in the team's group or its members' private ones, and that no shorter list does as well if
-there are no hard links. With hard links, the list is short but may not be the shortest.
+**Only tested:** reading the tree and its ACLs, noticing what can't be read (also on a failing disk) or
+changes during the survey, where symbolic links lead (test/links.py checks 900 drawn trees against the
+kernel), which folders are in the tree, that the order of the folders doesn't matter, patterns, account
+names, the refusals of `--regroup` and `--private`, that each step is given the right tree, team,
+options and patterns, that what can be closed isn't regrouped, "Left open", and the printed report and
+script. Finding which names are mounts is tested too, but only with made-up metadata and lists, as are
+folders that are mounted twice. The search for the plan is tested too: that it does as well as every
+change that passes the check would, that it protects a tree that's in the team's group or its members'
+private ones, and that no shorter list does as well if there are no hard links. With hard links, the
+list is short but may not be the shortest.
