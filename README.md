@@ -52,7 +52,9 @@ would clear that bit too. Mind that if you type the report's plain `chmod` comma
 
 Its check can't see:
 - a changed ACL on an item that it only closes.
-- a swap in the last instant before the `chmod`. That could close the wrong item, but not open it.
+- a swap in the last instant of the `chmod` that closes an item. That should open nothing, but today it
+  can open the wrong item, even outside the tree. It's a bug, which REVIEWS.md describes. Until it's
+  mended, run the script only while nobody else can rename things in the tree.
 - changes to other items, such as a new file or hard link, or a new group or mode on a folder further
   up. Survey again afterwards.
 - a new item that was given a removed one's inode number, if the disk or `stat` reports no birth
@@ -127,37 +129,43 @@ the script if anyone else can rename things. 2,000 regroupings take about 14 sec
 
 ## How sure it is
 
-**Proved,** for each step from what the walk reported to the numbers and changes for the printer:
-- Two names are joined just when they have the same device and inode, and none is lost or made up.
-  A file has a known count just when it was the same at each sighting and all its links were met,
-  not counting the names that are given as mounts. Without that list, no file has one.
-- A folder that several walks report, with the same name in the same parent, is recorded once.
-- `--sensitive` keeps just the files that a pattern matched, with all their names, and hides nothing
-  that wasn't surveyed, apart from links to files that no pattern matched. Which files and links a
-  pattern matches is only tested.
-- A file's count is that of its weakest route, and is 0 just when a stranger could read it by one of
-  the names that were found.
-- The number beside a folder is exactly how many files its opening would expose. The ranking is in
-  order, and has each folder that would expose any once, and no other.
-- The plan only closes or regroups items, and changes nothing else about them.
-- The files still at risk are just those that lack two barriers after the plan or have unseen names,
-  each once and with its count. So the number that are left safe is exact.
-- A survey that finishes exits with 3 just when the walk reported a gap that `--sensitive` kept, and
-  otherwise with 0 just when every sensitive file is known to have two barriers. One that fails exits
-  with 2.
+The proofs start from what the survey saw on the disk, and end at the numbers and the list of changes.
+Reading the disk, printing the report and the script itself are only tested. So what follows is about
+the plan, on the tree as it was surveyed, and doesn't cover what the script does if things have moved.
 
-**Checked on every run,** by a check that's proved against the model of Linux's rules in src/linux.stet:
+**Proved:**
+- Names count as one file just when they have the same device and inode. No name is lost or made up.
+- A file is known just when all its hard links were found, and it hadn't changed from one to the next.
+  A place where it's mounted doesn't count as a link. Without the list of mounts, no file is known.
+- A folder is recorded once, even if it's above or inside several of the folders that you give.
+- `--sensitive` keeps just the files that a pattern matched, with all their names. All that it drops
+  from "Not surveyed" is links to files, where no pattern matched the link. Which files and links a
+  pattern matches is only tested.
+- A file's count is that of the weakest route that was found. It's 0 just when a stranger could read
+  the file by one of those routes.
+- The number beside a folder is exactly how many sensitive files its opening would expose, by the
+  routes that were found. The ranking has each folder that would expose any, once, with the worst first.
+- The plan only closes or regroups items, and changes nothing else about them.
+- "Still at risk" has just the files that are unknown, or would lack two barriers after the plan, each
+  once and with its count. So the number that the plan leaves safe is exact.
+- A survey exits with 3 just when it has something to list under "Not surveyed". Otherwise it exits
+  with 0 just when every sensitive file is known to have two barriers. An error during it gives 2.
+
+**Checked on every run,** before a plan is printed. The check is proved against a model of Linux's
+rules, in src/linux.stet. A *right* is to read, write, or enter or run an item.
 - No change in the plan gives anyone a right, even if `--private` is untrue.
 - None takes a right from anyone on the team, whatever other groups they're in, so long as `--private`
   is true.
-- None is to a folder that's above the tree or was met by two paths.
+- None is to a folder that's above the tree, or that the survey found in two places.
 - An item is only regrouped with `--regroup`, and to that group. It isn't setuid or setgid, the survey
   looked for an ACL and found none, and its group has just the bits that others have, or more if
   `--private` covers it.
 
-It's also proved that the team then reads the same files, that a file's unread ACL can't make closing
-it unsafe, and that at the halfway stages of a regrouping nobody has gained a right, or lost one if
-`--private` is true. That the script goes through just those stages is only tested.
+Three more things are proved about a plan that passes the check:
+- If `--private` is true, the team can read just the files that it could before.
+- Closing a file is safe even if it has an ACL, whose entries the survey never reads.
+- Halfway through a regrouping, nobody has gained a right, and nobody has lost one if `--private` is
+  true. That the script goes through just those stages is only tested.
 
 **Enforced by the build:** it can't change a file, and only the modules for /etc/group, /etc/passwd
 and the list of mounts can read a file's contents.
