@@ -1,6 +1,5 @@
 #!/usr/bin/env python3
 """Surveys real trees with --regroup, runs the script, and checks the modes and the groups after."""
-import itertools
 import os
 import re
 import shutil
@@ -9,7 +8,7 @@ import subprocess
 import tempfile
 
 import kernel
-from running import run_script
+from running import interrupted, run_script
 
 TEAM, ANN, BOB = 62000, 61001, 61002
 REGROUP = ["--regroup", str(TEAM)]
@@ -137,19 +136,6 @@ def rights_of_people(path):
         [rights[groups]] = kernel.rights([twin])
     os.rmdir(twin) if os.path.isdir(twin) else os.remove(twin)
     return rights
-
-
-def interrupted(saved, action):
-    """Runs the script again and again, doing the action before its first command, then before its
-    second, and so on. Each run's outcome is yielded."""
-    for count in itertools.count(1):
-        is_time = f"(( BASH_SUBSHELL == 0 && ++commands == {count} ))"
-        hook = f"set -T; trap 'if {is_time}; then : > acted; {action}; fi' DEBUG\n"
-        outcome = run_script(hook.encode() + saved)
-        if not os.path.exists("acted"):
-            return
-        os.remove("acted")
-        yield outcome
 
 
 def bobs_items():

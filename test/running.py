@@ -1,4 +1,5 @@
 """Runs a saved plan. This is a helper of the other scripts."""
+import itertools
 import os
 import subprocess
 import tempfile
@@ -14,6 +15,19 @@ def run_script(script, prepare=None, **fakes):
             os.chmod(f"{folder}/{name}", 0o755)
         settings = {**os.environ, "PATH": f"{os.path.abspath(folder)}:{os.environ['PATH']}"}
         result = subprocess.run(["bash"], input=script, capture_output=True, env=settings,
-                                preexec_fn=prepare)
+                                preexec_fn=prepare, timeout=60)
     assert result.stdout == b"", result
     return result.returncode, result.stderr.decode().splitlines()
+
+
+def interrupted(saved, action):
+    """Runs the script again and again, doing the action before its first command, then before its
+    second, and so on. Each run's outcome is yielded."""
+    for count in itertools.count(1):
+        is_time = f"(( BASH_SUBSHELL == 0 && ++commands == {count} ))"
+        hook = f"set -T; trap 'if {is_time}; then : > acted; {action}; fi' DEBUG\n"
+        outcome = run_script(hook.encode() + saved)
+        if not os.path.exists("acted"):
+            return
+        os.remove("acted")
+        yield outcome

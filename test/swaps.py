@@ -1,15 +1,18 @@
 #!/usr/bin/env python3
 """Swaps a planned item for another while the script runs. That other one is in no plan."""
+import ctypes
 import os
 import shutil
 import subprocess
 import tempfile
+import threading
 
 import kernel
-from running import run_script
+from running import interrupted, run_script
 
 TEAM, ANN = 62000, 61001
-ITEMS = [("file", 0o664), ("file", 0o4775), ("folder", 0o775)]
+CLOSED = [("file", 0o664), ("file", 0o4775), ("folder", 0o775)]
+REGROUPED = [("file", 0o664, ANN), ("folder", 0o775, ANN)]
 
 
 def make(path, kind, mode, user, group):
@@ -23,13 +26,14 @@ def state(path):
     return found.st_mode & 0o7777, found.st_uid, found.st_gid
 
 
-def plan_for(kind, mode):
-    """Returns a script that changes just comp/a."""
+def plan_for(kind, mode, group=TEAM):
+    """Returns a script that changes just comp/a. If that's in Ann's group, it's regrouped."""
     make("comp", "folder", 0o770, 0, TEAM)
-    make("comp/a", kind, mode, ANN, TEAM)
+    make("comp/a", kind, mode, ANN, group)
     if kind == "folder":
         make("comp/a/1.csv", "file", 0o644, ANN, ANN)
     command = [os.environ["PROGRAM"], "comp", f"--team={TEAM}", "--script"]
+    command += [f"--regroup={TEAM}", f"--private={ANN}:{ANN}"] if group == ANN else []
     return subprocess.run(command, capture_output=True, timeout=60).stdout
 
 
@@ -51,9 +55,64 @@ def in_the_middle_of_chmod(kind, mode):
     assert run_script(saved) == (0, []) and state("comp/a") == (mode & 0o7770, ANN, TEAM)
 
 
+def with_twin(kind, mode, group):
+    """Only its inode tells other/a from comp/a, so any change that reaches it will show."""
+    make("other", "folder", 0o770, 0, TEAM)
+    make("other/a", kind, mode, ANN, group)
+    return plan_for(kind, mode, group)
+
+
+def check_and_reset(outcome, mode, group):
+    """The twin is as it was. The planned item is finished, unless the script said otherwise."""
+    code, lines = outcome
+    assert state("other/a") == (mode, ANN, group), f"the twin was changed: {outcome}"
+    assert code in [0, 1] and len(lines) == code, outcome
+    assert code == 1 or (state("comp/a")[0] & 7, state("comp/a")[2]) == (0, TEAM), outcome
+    os.chown("comp/a", ANN, group)
+    os.chmod("comp/a", mode)
+
+
+def before_any_command(kind, mode, group=TEAM):
+    saved = with_twin(kind, mode, group)
+    for swap, path, twin in [("mv", "comp/a", "other/a"), ("ln -sr", "comp/a", "other/a"),
+                             ("mv", "comp", "other")]:
+        codes = set()
+        for outcome in interrupted(saved, f"mv {path} aside; {swap} {twin} {path}"):
+            os.remove(path) if os.path.islink(path) else os.rename(path, twin)
+            os.rename("aside", path)
+            check_and_reset(outcome, mode, group)
+            codes.add(outcome[0])
+        assert codes == {0, 1}
+
+
+def all_the_time(kind, mode, group=TEAM):
+    """This also reaches the instants inside a command, and a swap that's undone before a check."""
+    saved = with_twin(kind, mode, group)
+    os.symlink("../other/a", "link")
+
+    def exchange(other):
+        here, rename_exchange = ctypes.c_int(-100), 2
+        assert kernel.LIBC.renameat2(here, b"comp/a", here, other, rename_exchange) == 0
+
+    def keep_swapping(other):
+        while not is_over.is_set():
+            exchange(other)
+            exchange(other)
+
+    for other in [b"link", b"other/a"] * 25:
+        is_over = threading.Event()
+        swapper = threading.Thread(target=keep_swapping, args=[other], daemon=True)
+        swapper.start()
+        outcome = run_script(saved)
+        is_over.set()
+        swapper.join()
+        check_and_reset(outcome, mode, group)
+
+
 kernel.skip_unless_available()
-for case in [in_the_middle_of_chmod]:
-    for item in ITEMS:
+for case, items in [(in_the_middle_of_chmod, CLOSED), (before_any_command, CLOSED + REGROUPED),
+                    (all_the_time, CLOSED + REGROUPED)]:
+    for item in items:
         # Unlike the working folder, /tmp has no closed folder above it to add to the counts.
         with tempfile.TemporaryDirectory(dir="/tmp") as folder:
             os.chmod(folder, 0o755)
