@@ -1,8 +1,7 @@
 # Notes
 
 ## Open questions about the spec
-- **May a FOLDER be given twice, or be inside another?** It may here. What they share is surveyed once,
-  the heading names each as it was given, and a pattern is read from the top of each, the inner one too.
+None.
 
 ## Rules that must always hold
 1. A file is never shown as safer than its weakest route, and a folder that anyone can enter is
@@ -17,12 +16,15 @@
 8. The script changes only what was surveyed, and only as its plan shows, or else tells me.
 9. Wherever the script stops, even in the middle of an item, nobody has gained any access, and running
    it again finishes the job.
-10. Swapping one item for another while the script runs, even in the last instant, opens nothing.
+10. Swapping items while the script runs, even in the last instant, opens nothing, and never changes
+    one that isn't in its plan.
 11. The order of the folders changes neither a file's protection nor the exit code.
 
 ## Other rules
 - The tree is all of the FOLDERs, and each is a top. They're surveyed in the order given, and a folder
   that's above several of them is ranked once, for all of their files.
+- A FOLDER may be given twice, or be inside another. What they share is surveyed once, the heading names
+  each as it was given, and a pattern is read from the top of each, the inner one too.
 - Every FOLDER is opened before any is surveyed, and the error names the first that can't be. One that
   can't be listed or entered is an error too, even if it's inside another.
 - A folder that couldn't be opened, on the way from one FOLDER down to another, is listed as not
@@ -84,5 +86,5 @@
   bytes or more, and goes on after a `chmod` that fails. Both make it exit with 1.
 - A regrouping first cuts the group's bits down to those of others, then changes the group, and then
   closes the item. The script goes on from any of those stages, and skips an item that's in any other
-  state or has gained an ACL. It has to open the item, so an owner who can't read it has to ask root.
+  state or has gained an ACL.
 - Linux drops a program's file capabilities when its group changes. The plan doesn't look for those.

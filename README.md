@@ -45,16 +45,20 @@ The script makes a change only if the path still leads, through no symbolic link
 that was surveyed, with the same owner, group and mode. Otherwise it prints the path and the reason
 on standard error, and goes on. It passes silently over an item that already has its planned mode,
 so it's safe to run twice. It exits with 0 if every item ends with its planned mode and none was
-skipped, and else with 1. It needs bash 4.4 and GNU coreutils.
+skipped, and else with 1. It needs bash 4.4, GNU coreutils and /proc.
+
+It holds each item open, checks it again, and changes it through /proc/self/fd, so nothing that's
+swapped in meanwhile is changed. At worst it opens that for reading, and if it's a pipe, waits until
+you stop it. An item that it can't open is skipped, so an owner who can't read one has to ask root.
+
+**The report's plain commands go by name.** If something is swapped in, they can change it, and even
+open a file outside the tree. So use the script if anyone else can rename things in or above the tree.
 
 It also skips a setgid item unless it's run by root or by someone in the item's group, since Linux
 would clear that bit too. Mind that if you type the report's plain `chmod` commands yourself.
 
 Its check can't see:
 - a changed ACL on an item that it only closes.
-- a swap in the last instant of the `chmod` that closes an item. That should open nothing, but today it
-  can open the wrong item, even outside the tree. It's a bug, which REVIEWS.md describes. Until it's
-  mended, run the script only while nobody else can rename things in the tree.
 - changes to other items, such as a new file or hard link, or a new group or mode on a folder further
   up. Survey again afterwards.
 - a new item that was given a removed one's inode number, if the disk or `stat` reports no birth
@@ -122,10 +126,7 @@ For each route that still can't get two barriers, the list "Left open" has the h
 tree that can't be changed, and the reason.
 
 The script regroups an item only if it's run by root, or by the item's owner while in the new group. It
-can be stopped anywhere, and a second run finishes the job. It holds the item open and changes it
-through /proc/self/fd, so nothing that's swapped in meanwhile is changed. At worst it opens that for
-reading, and if it's a pipe, waits until you stop it. The report's plain commands go by name, so use
-the script if anyone else can rename things. 2,000 regroupings take about 14 seconds.
+can be stopped anywhere, and a second run finishes the job. 2,000 regroupings take about 14 seconds.
 
 ## How sure it is
 
@@ -177,6 +178,8 @@ and the list of mounts can read a file's contents.
   140 of the plans may regroup. 120 of the trees are in several folders, which may overlap, and are
   surveyed in two orders.
 - test/regroup.py kills the script before each command of a regrouping, and swaps the item there.
+- test/swaps.py swaps an item for its twin before each command of a closing or a regrouping, in the
+  middle of a `chmod`, and by a loop that races the script.
 - test/stale.py moves, links, remakes and relabels things in 250 trees after their survey, and checks
   just what the script then changes, names and exits with.
 

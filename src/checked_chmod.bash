@@ -36,24 +36,54 @@ examine() {
   return 1
 }
 
+# Usage: while_held FUNCTION
+# A chmod or a chgrp by name could open something that's swapped in just now. So the item is held
+# open, and the function checks it again and changes it only as $held. Nothing is read from it.
+while_held() {
+  local held=/proc/self/fd/3
+  hold_open 2> /dev/null || { complain "skipped, as it can't be opened"; return; }
+  "$1"
+  exec 3<&-
+}
+
+# Only a folder can be opened with "/.", so this doesn't wait at a pipe that's there instead.
+hold_open() {
+  if [[ -f $path ]]; then command exec 3< "$path"; else command exec 3< "$path/."; fi
+}
+
 # Usage: checked_chmod BITS PATH MODE to MODE OWNER:GROUP DEVICE:INODE CHANGE_TIME
 # It changes an item only if it's still as it was surveyed.
 checked_chmod() {
   local bits=$1 path=$2 before=$3 after=$5 owner=${6%:*} old_group=${6#*:} place=$7 time=$8
-  local found mode group
-  examine "$path" || return 0
+  local mode group
+  is_unclosed "$path" || return 0
 
-  if [[ $group != "$old_group" ]]; then
-    complain "skipped, as its group has changed"
-  elif [[ $mode == "$after" ]]; then
-    return
-  elif [[ $mode != "$before" ]]; then
-    complain "skipped, as its mode has changed to $mode"
   # For anyone else, Linux would clear that bit too.
-  elif (( 8#$mode & 8#2000 )) && [[ $my_user != 0 && " $my_groups " != *" $group "* ]]; then
+  if (( 8#$mode & 8#2000 )) && [[ $my_user != 0 && " $my_groups " != *" $group "* ]]; then
     complain "skipped, as it's setgid, so only root or an owner in group $group can change it"
-  # Clearing bits, unlike setting a mode, can't open something that's swapped in just now.
-  elif ! found=$(exec chmod "$bits" "$path" 2>&1); then
+  else
+    while_held close_held
+  fi
+}
+
+# Usage: is_unclosed [-L] ITEM
+# It complains unless the item is as it was surveyed, or closed.
+is_unclosed() {
+  examine "$@" || return 1
+  case "$mode $group" in
+    "$before $old_group") return 0 ;;
+    "$after $old_group") ;;
+    *" $old_group") complain "skipped, as its mode has changed to $mode" ;;
+    *) complain "skipped, as its group has changed" ;;
+  esac
+  return 1
+}
+
+close_held() {
+  local found
+  is_unclosed -L "$held" || return 0
+
+  if ! found=$(exec chmod "$bits" "$held" 2>&1); then
     complain "chmod failed: ${found##*: }"
   elif ! found=$(exec stat -c '%03a %d:%i' "$path" 2>&1) || [[ ${found#* } != "$place" ]]; then
     complain "it was moved or replaced during its chmod"

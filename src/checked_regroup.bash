@@ -8,19 +8,9 @@ checked_regroup() {
 
   if [[ $my_user != 0 && ($my_user != "$owner" || " $my_groups " != *" $new_group "*) ]]; then
     complain "skipped, as only root, or its owner $owner if in group $new_group, can regroup it"
-  # A chgrp by name could open something that's swapped in just now. So the item is held open,
-  # checked again, and only changed through that handle. Nothing is read from it.
-  elif hold_open 2> /dev/null; then
-    regroup_held /proc/self/fd/3
-    exec 3<&-
   else
-    complain "skipped, as it can't be opened"
+    while_held regroup_held
   fi
-}
-
-# Only a folder can be opened with "/.", so this doesn't wait at a pipe that's there instead.
-hold_open() {
-  if [[ -f $path ]]; then command exec 3< "$path"; else command exec 3< "$path/."; fi
 }
 
 # Usage: is_unfinished [-L] ITEM
@@ -37,7 +27,7 @@ is_unfinished() {
 }
 
 regroup_held() {
-  local held=$1 found
+  local found
   is_unfinished -L "$held" || return 0
 
   # With an ACL, the mode no longer says what the group may do.

@@ -197,9 +197,23 @@ def chmod_that_misses(top):
     for line, complaint in [
         ("true", "chmod left it with mode 755, and not 750"),
         ("echo 'chmod: a: Read-only disk' >&2; false", "chmod failed: Read-only disk"),
-        ('mv "$2" "$2.old"; mkdir -m 750 "$2"', "it was moved or replaced during its chmod"),
+        (f"mv {a} {a}.old; mkdir -m 750 {a}", "it was moved or replaced during its chmod"),
     ]:
         assert run_script(script, chmod=line) == (1, [f"'{a}': {complaint}"])
+
+
+def unreadable_to_its_owner(top):
+    """It can't be held open, and a change by name wouldn't be safe."""
+    if os.geteuid() != 0:
+        return skip("only root can close a file that its owner can't read")
+    a, b = top.decode() + "/a.csv", top.decode() + "/b.csv"
+    for path, before in [(a, 0o244), (b, 0o644)]:
+        make_file(path)
+        os.chmod(path, before)
+    script = saved_script(top)
+    assert run_as_owner(script, [OWN_GROUP]) == (1, [f"'{a}': skipped, as it can't be opened"])
+    assert (mode(a), mode(b)) == (0o244, 0o640)
+    assert run_script(script) == (0, []) and mode(a) == 0o240
 
 
 def odd_birth_time(top):
@@ -208,7 +222,7 @@ def odd_birth_time(top):
     os.chmod(top, 0o750)
     for born in ["0.000000000", "9000000000.000000000"]:
         os.chmod(top + b"/a", 0o755)
-        line = f'{shutil.which("stat")} -c "$(echo "$2" | sed s/%.9W/{born}/)" "$3"'
+        line = f'format=$(echo "$2" | sed s/%.9W/{born}/); shift 2; {shutil.which("stat")} -c "$format" "$@"'
         assert run_script(saved_script(top), stat=line) == (0, [])
         assert mode(top + b"/a") == 0o750
 
@@ -237,7 +251,7 @@ def team_by_acl(top):
 
 os.umask(0o022)
 for case in [hostile_names, failed_change, replaced_folder, changed_group, every_special_bit,
-             setgid_folder, chmod_that_misses, odd_birth_time, team_by_acl]:
+             setgid_folder, chmod_that_misses, unreadable_to_its_owner, odd_birth_time, team_by_acl]:
     # Unlike the working folder, /tmp has no closed folder above it to add to the counts.
     with tempfile.TemporaryDirectory(dir=b"/tmp") as folder:
         case(folder)
