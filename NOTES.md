@@ -83,7 +83,8 @@ None.
 - The script knows an item by its device, its inode and its having been born before the survey. So if
   a disk's device number changes, as it may at a restart, its items are skipped until a new survey.
 - The script reaches a file with several names by the first that was found. It skips a path of 4,096
-  bytes or more, and goes on after a `chmod` that fails. Both make it exit with 1.
+  bytes or more, and goes on after a `chmod` that fails. Both make it exit with 1. So does a file on
+  which a file server holds a write lease, since the script doesn't wait to open it.
 - A regrouping first cuts the group's bits down to those of others, then changes the group, and then
   closes the item. The script goes on from any of those stages, and skips an item that's in any other
   state or has gained an ACL.

@@ -48,8 +48,8 @@ so it's safe to run twice. It exits with 0 if every item ends with its planned m
 skipped, and else with 1. It needs bash 4.4, GNU coreutils and /proc.
 
 It holds each item open, checks it again, and changes it through /proc/self/fd, so nothing that's
-swapped in meanwhile is changed. At worst it opens that for reading, and if it's a pipe, waits until
-you stop it. An item that it can't open is skipped, so an owner who can't read one has to ask root.
+swapped in meanwhile is changed. At worst it opens that for reading, and it never waits at a pipe.
+An item that it can't open is skipped, so an owner who can't read one has to ask root.
 
 **The report's plain commands go by name.** If something is swapped in, they can change it, and even
 open a file outside the tree. So use the script if anyone else can rename things in or above the tree.
@@ -179,7 +179,7 @@ and the list of mounts can read a file's contents.
   surveyed in two orders.
 - test/regroup.py kills the script before each command of a regrouping, and swaps the item there.
 - test/swaps.py swaps an item for its twin before each command of a closing or a regrouping, in the
-  middle of a `chmod`, and by a loop that races the script.
+  middle of a `chmod`, and by a loop that races the script. It swaps in pipes too.
 - test/stale.py moves, links, remakes and relabels things in 250 trees after their survey, and checks
   just what the script then changes, names and exits with.
 

@@ -46,9 +46,16 @@ while_held() {
   exec 3<&-
 }
 
-# Only a folder can be opened with "/.", so this doesn't wait at a pipe that's there instead.
+# bash would wait at a pipe, and follow a link even to a device. Only a folder can be opened with
+# "/.", but a file is first opened by dd, which does neither. It copies nothing, and stays alive by
+# seeking in our pipe, which it does by reading. So once that has taken more than it can hold, dd
+# has the item as its input.
 hold_open() {
-  if [[ -f $path ]]; then command exec 3< "$path"; else command exec 3< "$path/."; fi
+  [[ -f $path ]] || { command exec 3< "$path/."; return; }
+  {
+    local input=/proc/$!/fd/0
+    head -c 2M /dev/zero >&4 && [[ -f $input ]] && command exec 3< "$input"
+  } 4> >(exec dd if="$path" iflag=nofollow,nonblock,noctty count=0 bs=64K seek=1K >&0)
 }
 
 # Usage: checked_chmod BITS PATH MODE to MODE OWNER:GROUP DEVICE:INODE CHANGE_TIME

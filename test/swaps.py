@@ -2,6 +2,7 @@
 """Swaps a planned item for another while the script runs. That other one is in no plan."""
 import ctypes
 import os
+import select
 import shutil
 import subprocess
 import tempfile
@@ -85,6 +86,21 @@ def before_any_command(kind, mode, group=TEAM):
         assert codes == {0, 1}
 
 
+def for_a_pipe(kind, mode, group=TEAM):
+    """The script doesn't wait at one. It doesn't open one that a link leads to, which could as well
+    be a device."""
+    saved = with_twin(kind, mode, group)
+    os.mkfifo("pipe")
+    watch, in_open = kernel.LIBC.inotify_init1(os.O_NONBLOCK), 0x20
+    assert kernel.LIBC.inotify_add_watch(watch, b"pipe", in_open) > 0
+    for swap in ["mkfifo", "ln -sr pipe"]:
+        for outcome in interrupted(saved, f"mv comp/a aside; {swap} comp/a"):
+            os.remove("comp/a")
+            os.rename("aside", "comp/a")
+            check_and_reset(outcome, mode, group)
+    assert not select.select([watch], [], [], 0)[0], "the pipe was opened"
+
+
 def all_the_time(kind, mode, group=TEAM):
     """This also reaches the instants inside a command, and a swap that's undone before a check."""
     saved = with_twin(kind, mode, group)
@@ -111,6 +127,7 @@ def all_the_time(kind, mode, group=TEAM):
 
 kernel.skip_unless_available()
 for case, items in [(in_the_middle_of_chmod, CLOSED), (before_any_command, CLOSED + REGROUPED),
+                    (for_a_pipe, [CLOSED[0], CLOSED[2], REGROUPED[0]]),
                     (all_the_time, CLOSED + REGROUPED)]:
     for item in items:
         # Unlike the working folder, /tmp has no closed folder above it to add to the counts.
