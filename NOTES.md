@@ -19,6 +19,8 @@ None.
 10. Swapping items while the script runs, even in the last instant, opens nothing, and never changes
     one that isn't in its plan.
 11. The order of the folders changes neither a file's protection nor the exit code.
+12. A script that's cut short after the start of its first command changes nothing, and never passes
+    for one that worked.
 
 ## Other rules
 - The tree is all of the FOLDERs, and each is a top. They're surveyed in the order given, and a folder

@@ -45,7 +45,8 @@ The script makes a change only if the path still leads, through no symbolic link
 that was surveyed, with the same owner, group and mode. Otherwise it prints the path and the reason
 on standard error, and goes on. It passes silently over an item that already has its planned mode,
 so it's safe to run twice. It exits with 0 if every item ends with its planned mode and none was
-skipped, and else with 1. It needs bash 4.4, GNU coreutils and /proc.
+skipped, and else with 1. If it has been cut short after its opening comments, it changes nothing,
+and bash complains and exits with 2. It needs bash 4.4, GNU coreutils and /proc.
 
 It holds each item open, checks it again, and changes it through /proc/self/fd, so nothing that's
 swapped in meanwhile is changed. At worst it opens that for reading, and it never waits at a pipe.
@@ -180,6 +181,7 @@ and the list of mounts can read a file's contents.
 - test/regroup.py kills the script before each command of a regrouping, and swaps the item there.
 - test/swaps.py swaps an item for its twin before each command of a closing or a regrouping, in the
   middle of a `chmod`, and by a loop that races the script. It swaps in pipes too.
+- test/cut.py cuts a script at every byte.
 - test/stale.py moves, links, remakes and relabels things in 250 trees after their survey, and checks
   just what the script then changes, names and exits with.
 

@@ -360,6 +360,8 @@ test "--script prints just the plan, and says if the survey had gaps" with scena
     # Plan for /srv that keeps the access of group comp.
     # That leaves 3 of 3 sensitive files behind two or more barriers.
     # Part of the tree wasn't surveyed.
+    # bash reads all of this block first, so none of it runs if it's cut short.
+    \{ source /dev/stdin << 'END'
 
     """
   with_tree(() => {
@@ -371,6 +373,8 @@ test "--script prints just the plan, and says if the survey had gaps" with scena
     changes = """
       checked_chmod o-rwx /srv/hr/comp  755 to 750  0:50 {comp.device}:{comp.inode} {comp.changed}
       exit $status
+      END
+      }
 
       """
     expect run_command("/srv --team comp --script")
