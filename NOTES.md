@@ -36,8 +36,11 @@ None.
 - If the team itself depends on the bits for "others", its access beats a second barrier, and the
   file is listed as at risk.
 - A file is only opened with `--regroup`, if others can read it, and just to see whether it has an ACL.
-  If that fails, it isn't regrouped, but still counts as surveyed. Its ACL's entries are never used, so
-  one that the team reads by its own ACL can be listed as at risk though it could be closed.
+  If that fails, it isn't regrouped, but still counts as surveyed unless it "doesn't exist". Its ACL's
+  entries are never used, so one that the team reads by its own ACL can be listed as at risk though it
+  could be closed.
+- An item that its folder names, but that can't be found, is listed as not surveyed, even if its folder
+  is listed as changed too.
 - Only regular files are surveyed. A symbolic link isn't a route, and the walk follows none unless
   it's on the way to a top. The survey enters other disks that are mounted in the tree.
 - A link that leads into the tree, to nothing, round a loop, or to a device, a pipe or a socket isn't

@@ -79,8 +79,8 @@ number, 2 for an error, and 3 if anything is listed under "Not surveyed". Run it
 list every folder. A million files take 2 to 4 seconds and 380 MB, and about twice as long with
 `--regroup`.
 
-That list has what couldn't be read or changed meanwhile, and each symbolic link that finally leads
-to a regular file or a folder outside the tree, or can't be looked up. A link's target isn't surveyed
+That list has what couldn't be read or found, what changed meanwhile, and each symbolic link that
+finally leads to a regular file or a folder outside the tree, or can't be looked up. A link's target isn't surveyed
 or planned for. With `--sensitive`, a link to a file is listed only if a pattern matches the link's
 own path, which counts as that pattern's match. To settle a link, survey the folder that it leads to
 as well, as "Several folders" shows.
@@ -190,7 +190,8 @@ the person's would be, and ask access(2) with no capabilities. So someone in sev
 one group with several ACL entries. An owner who runs the script is played by root with a made-up `id`,
 and for setgid items with no capabilities.
 
-**Only tested:** reading the tree and its ACLs, noticing what can't be read (also on a failing disk) or
+**Only tested:** reading the tree and its ACLs, noticing what can't be read (also on a failing disk), can't
+be found (test/missing.py has strace fail each call in turn) or
 changes during the survey, where symbolic links lead (test/links.py checks 900 drawn trees against the
 kernel), which folders are in the tree, that the order of the folders doesn't matter, patterns, account
 names, the refusals of `--regroup` and `--private`, that each step is given the right tree, team,

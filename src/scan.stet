@@ -41,6 +41,9 @@ data Top { path: Path, real_path: Text, folder: io.Folder }
 // What all the walks of one scan share. `top_paths` has each top's real path, with no final slash.
 data Survey { top_paths: Set<Text>, seeks_acls: Bool }
 
+// A folder that a walk is in. `pending` has the names in it that the walk hasn't dealt with yet.
+data Level { folder: Size, pending: Set<Text> }
+
 // Only a plan that may regroup needs `seeks_acls`. Without it, no file in the tree is opened.
 pub fn scan(paths: [Path], seeks_acls: Bool = false) -> Scan {
   claim if not seeks_acls { search_file never called }
@@ -103,15 +106,44 @@ fn walk(edit collector: Collector, edit gaps: List<Gap>, survey: Survey, top: To
 
   collector.enter(at, grants, acl_search)
 
-  var route: List<Size> = [at]
+  // `walk_in` silently passes over a folder that "doesn't exist", even once it's inside. So each
+  // folder is listed here too, and a subfolder's name stays pending until the walk has left it.
+  var route: List<Level> = [Level { folder: at, pending: Set.of(folder.list_names()) }]
   file_trees.walk_in(folder, entry => {
-    visit(edit collector, edit gaps, edit route, survey, real_path, entry) catch e {
+    if entry.event is :leaving(_) {
+      add_missing(edit gaps, route[entry.depth], path_of(entry, real_path))
+    }
+
+    route.truncate(entry.depth)
+    action = visit(edit collector, edit gaps, edit route, survey, real_path, entry) catch e {
       gaps.push(Gap { path: path_of(entry, real_path), reason: :failed(e.reason) })
       :skip
     }
+
+    if route.size == entry.depth {
+      _ = route[entry.depth - 1].pending.swap_remove(system.decode_file_name(entry.name))
+    }
+
+    action
   })
 
+  add_missing(edit gaps, route[0], real_path.trim_suffix("/"))
   at
+}
+
+// The walk's own way of listing takes "doesn't exist" for the end of the list, but this one fails.
+fn names_in(entry: WalkEntry) -> Set<Text> {
+  match Fs.list(:below(entry.folder, entry.name)) {
+    :ok(names) => Set.of(names)
+    :failed(reason) => fail file_trees.error_at(entry, reason)
+    :timed_out | :canceled | :malformed => fail file_trees.error_at(entry, :busy)
+  }
+}
+
+fn add_missing(edit gaps: List<Gap>, level: Level, folder_path: Str) {
+  for name in level.pending {
+    gaps.push(Gap { path: "{folder_path}/{name}", reason: :failed(:missing) })
+  }
 }
 
 // Adds the stamps of `top` and of the folders below it, apart from any that can't be examined.
@@ -149,11 +181,11 @@ fn path_of(entry: WalkEntry, top_path: Str) -> Text {
   "{top_path.trim_suffix("/")}/{system.decode_file_name(entry.relative_path)}"
 }
 
-// `route` holds the positions of the folders that the walk is in, from the top down.
+// `route` holds the folders that the walk is in, from the top down.
 fn visit(
   edit collector: Collector,
   edit gaps: List<Gap>,
-  edit route: List<Size>,
+  edit route: List<Level>,
   survey: Survey,
   top_path: Str,
   entry: WalkEntry,
@@ -164,17 +196,16 @@ fn visit(
     :leaving(_) => return :skip
   }
 
-  found = file_trees.metadata_of(entry) else return :skip  // Its folder's stamp has changed.
+  found = file_trees.metadata_of(entry) else fail file_trees.error_at(entry, :missing)
   if (found.kind is :folder) != (listed_kind is :folder) {
     fail file_trees.error_at(entry, :changed)
   }
 
-  route.truncate(entry.depth)
-  parent = route[entry.depth - 1]
+  parent = route[entry.depth - 1].folder
   name = system.decode_file_name(entry.name)
   match found.kind {
     :folder => {
-      opened = file_trees.open_entry(entry) else return :skip
+      opened = file_trees.open_entry(entry) else fail file_trees.error_at(entry, :missing)
       grants = read_acl(opened.handle, found.group) catch reason {
         fail file_trees.error_at(entry, reason)
       }
@@ -191,7 +222,7 @@ fn visit(
 
       if collector.has_entered(at) { return :skip }
       collector.enter(at, grants, acl_search)
-      route.push(at)
+      route.push(Level { folder: at, pending: names_in(entry) })
     }
     :file => {
       acl_search: AclSearch = if survey.seeks_acls { search_file(entry, found) } else { :unknown }
@@ -270,10 +301,11 @@ fn search_file(entry: WalkEntry, found: Metadata) -> AclSearch {
   if (found.mode & 0o004) == 0 { return :unknown }
 
   {
-    opened = file_trees.open_entry(entry) else return :unknown
+    opened = file_trees.open_entry(entry) else fail file_trees.error_at(entry, :missing)
     is_same = stamp_of(file_details.metadata_of(opened)) == stamp_of(found)
     if is_same { search(opened.handle, acl.attribute_name) } else { :unknown }
-  } catch _ {
+  } catch e {
+    if e.reason is :missing { fail e }
     :unknown
   }
 }

@@ -111,23 +111,39 @@ test "a file that can't be opened may have an ACL, and is no gap" {
   expect found.tree.files.map(file => file.permissions.acl_search) == [:absent, :absent, :unknown]
 }
 
-test "a folder whose listing fails is a gap" {
-  FileInfo.read_folder.answer_next(:ok([Entry { name: "a", kind: :folder }]))
+// The scan lists the top for itself, and then its walk does.
+fn list_top_as(entries: [Entry]) {
+  Fs.list.answer_next(:ok(entries.map(entry => entry.text())))
+  FileInfo.read_folder.answer_next(:ok(entries))
+}
 
-  // The walk tries both ways to list a subfolder.
-  FileInfo.read_names.answer_next(:failed(:other))
-  FileInfo.read_folder.answer_next(:failed(:other))
+test "a folder whose listing fails is a gap" {
+  list_top_as([Entry { name: "a", kind: :folder }])
+
+  if each(false, true) {
+    Fs.list.answer_next(:failed(:other))
+  } else {
+    // The walk tries both ways to list a subfolder.
+    FileInfo.read_names.answer_next(:failed(:other))
+    FileInfo.read_folder.answer_next(:failed(:other))
+  }
+
   expect scan(["hr/pay"]).gaps == [Gap { path: "/here/hr/pay/a", reason: :failed(:other) }]
 }
 
-test "a file that has gone since it was listed is left out, and one that's now a folder is a gap" {
-  FileInfo.read_folder.answer_next(:ok([
-    Entry { name: "gone", kind: :file },
-    Entry { name: "a", kind: :file },
-  ]))
+test "a file that has gone since it was listed is a gap, and so is one that's now a folder" {
+  list_top_as([Entry { name: "gone", kind: :file }, Entry { name: "a", kind: :file }])
   found = scan(["hr/pay"])
   expect found.tree.files.is_empty()
-    and found.gaps == [Gap { path: "/here/hr/pay/a", reason: :failed(:changed) }]
+    and found.gaps == [
+      Gap { path: "/here/hr/pay/a", reason: :failed(:changed) },
+      Gap { path: "/here/hr/pay/gone", reason: :failed(:missing) },
+    ]
+}
+
+test "a folder that's listed but can't be found is a gap" {
+  list_top_as([Entry { name: "gone", kind: each(:folder, :unknown) }])
+  expect scan(["hr/pay"]).gaps == [Gap { path: "/here/hr/pay/gone", reason: :failed(:missing) }]
 }
 
 test "the top has to be a folder" {

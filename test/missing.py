@@ -63,11 +63,9 @@ def check_any_call(calls, files, endings):
 
 
 def at_any_call():
-    """A listing that fails so looks just like an empty one, so that's only tried one at a time."""
     make(*(files := ["comp/a/b/1.csv", "comp/a/2.csv", "comp/3.csv", "comp/z/4.csv"]))
     os.symlink("3.csv", "comp/link")
-    check_any_call(f"{OPENS},{EXAMINES}", files, ["", "+"])
-    check_any_call("getdents64", files, [""])
+    check_any_call(f"{OPENS},{EXAMINES},getdents64", files, ["", "+"])
 
 
 def in_a_deep_tree():
