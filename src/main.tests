@@ -651,3 +651,28 @@ test "a change between the walks of two nested folders gives no mixed report" wi
   )
   with_tree(() => expect_no_mixed_report("{folders} --all", change))
 }
+
+fn is_listed(result: CommandResult, path: Path) -> Bool {
+  result.exit_code == 3 and result.stdout.contains("\n  {path.display()}: ")
+}
+
+fn with_one_file(mode: Int, scene: fn()) {
+  scenarios.run(main, autostart: false, () => {
+    write_file("/proc/self/mountinfo", "1 1 8:1 / / rw - ext4 /dev/sda1 rw\n")
+    write_file("/hr/comp/1.csv", "")
+    chmod("/hr", 0o750)
+    chmod("/hr/comp/1.csv", mode)
+    scene()
+  })
+}
+
+test "a file that never had two barriers at once isn't shown with two" with scenarios {
+  with_one_file(0o644, () => {
+    during = survey_during("/hr/comp", each(1..=most_operations), () => {
+      chmod("/hr", 0o755)
+      chmod("/hr/comp/1.csv", 0o640)
+    })
+
+    expect during.exit_code == 1 or is_listed(during, "/hr")
+  })
+}
