@@ -546,6 +546,8 @@ type Edit =
   | link(Path, Path)
   | remove(Path)
   | chmod(Path, Int)
+  | chown(Path, Int?, Int?)
+  | write(Path)
   | swap(Path, Path)
   | point_current_at(Path)
 
@@ -555,6 +557,9 @@ fn Edit.apply(self) {
     :link(from, at) => link(from, at)
     :remove(path) => main_host().run_function(() => io.remove_tree(path))
     :chmod(path, mode) => chmod(path, mode)
+    :chown(path, user, group) =>
+      main_host().run_function(() => file_details.chown(path, user, group))
+    :write(path) => main_host().run_function(() => io.append_lines(path, "id,pay\n"))
     :swap(a, b) => expect main_host().run_function(() => io.swap(a, b))
     :point_current_at(target) => point_current_at(target)
   }
@@ -674,5 +679,60 @@ test "a file that never had two barriers at once isn't shown with two" with scen
     })
 
     expect during.exit_code == 1 or is_listed(during, "/hr")
+  })
+}
+
+// Each way to change the item, beside the edit that undoes it.
+fn changes_to(path: Path) -> List<(Edit, Edit)> {
+  found = main_host().run_function(() => file_details.metadata(path, follow: false))
+    else panic("the item is there")
+  var changes: List<(Edit, Edit)> = [
+    (:chmod(path, found.mode ^ 0o005), :chmod(path, found.mode)),
+    (:chmod(path, found.mode ^ 0o1000), :chmod(path, found.mode)),
+    (:chown(path, 61001, none), :chown(path, found.user, none)),
+    (:chown(path, none, 61001), :chown(path, none, found.group)),
+  ]
+  if found.kind is :file { changes.push((:link(path, "/leak"), :remove("/leak"))) }
+  changes
+}
+
+// So every item is first seen before any is last seen, and the report was true between the two.
+test "there's a moment in a survey at which any change to any item is listed" with scenarios {
+  command = each("/srv/hr/comp /srv/www", "/srv/www /srv/hr/comp/pay /srv/hr/comp --sensitive pay")
+  items: List<Path> = [
+    "/srv/www/index.html",
+    "/srv/hr/comp/offer.pdf",
+    "/srv/hr/comp/pay/2026.csv",
+    "/srv/hr/comp/pay/2027.csv",
+    "/srv/hr/comp/pay",
+    "/srv/hr/comp",
+    "/srv/www",
+    "/srv/hr",
+    "/srv",
+  ]
+  with_tree(() => {
+    link("/srv/hr/comp/pay/2027.csv", "/srv/hr/comp/pay/copy.csv")
+    operations = List.filled_by(most_operations, at => at + 1)
+    expect operations.any(operation => {
+      items.all(path => are_changes_listed(command, operation, path))
+    })
+  })
+}
+
+fn are_changes_listed(command: Str, operation: Int, path: Path) -> Bool {
+  changes_to(path).all(((change, undo)) => {
+    during = survey_during(command, operation, () => change.apply())
+    undo.apply()
+    is_listed(during, path)
+  })
+}
+
+test "writing to a file, or adding or removing things above the tree, is no change" with scenarios {
+  change = each(Edit.write("/hr/comp/1.csv"), Edit.write("/hr/new.txt"), Edit.remove("/hr/old"))
+  with_one_file(0o640, () => {
+    write_file("/hr/old/1.csv", "")
+    before = run_command("/hr/comp")
+    during = survey_during("/hr/comp", each(1..=most_operations), () => change.apply())
+    expect before.exit_code == 0 and during == before
   })
 }
