@@ -51,7 +51,7 @@ None.
 - "Everyone" is someone who owns nothing on the route and is in none of its groups. A group counts as
   closed however many people are in it.
 - A file is also unknown if it changed between the sightings of two of its names, or has more names
-  than links, not counting mounts. If the list of mounts can't be read, every file is unknown, and the
+  than links, not counting mounts. Even a write counts there, as it can't be told from a move. If the list of mounts can't be read, every file is unknown, and the
   report says why.
 - A place counts as a mount if /proc/self/mountinfo has it before the first walk or after the last, even
   if a later mount hides it. So a file that's mounted over its own name is unknown.
@@ -59,6 +59,9 @@ None.
   surveyed, since a file may have been missed. So a busy tree exits with 3, even for a temporary file.
   That holds until the last FOLDER is done. The survey tells by the folder's change time, so it's only
   as exact as the disk's. If a top's path leads somewhere else when its turn comes, that's an error.
+- A file that changes during the survey is listed by the first of its names, even if `--sensitive` leaves
+  it out. So is any item that can't be examined a second time, and a folder above the tree that's moved.
+  What's listed as changed is still counted, ranked and planned for as it was first seen.
 - An unknown file's found routes are still shown, ranked and planned for. The plan also closes or
   regroups the file itself if that's safe, as no other barrier is sure to be on its unseen routes.
 - A file that's already exposed isn't counted in any folder's ranking.

@@ -76,7 +76,7 @@ Its check can't see:
 
 It exits with 0 if every sensitive file has two barriers now, 1 if any has fewer or an unknown
 number, 2 for an error, and 3 if anything is listed under "Not surveyed". Run it as someone who can
-list every folder. A million files take 2 to 4 seconds and 380 MB, and about twice as long with
+list every folder. A million files take 3 to 5 seconds and 380 MB, and about twice as long with
 `--regroup`.
 
 That list has what couldn't be read or found, what changed meanwhile, and each symbolic link that
@@ -84,6 +84,12 @@ finally leads to a regular file or a folder outside the tree, or can't be looked
 or planned for. With `--sensitive`, a link to a file is listed only if a pattern matches the link's
 own path, which counts as that pattern's match. To settle a link, survey the folder that it leads to
 as well, as "Several folders" shows.
+
+Once it has seen everything, the survey looks at each item again. It lists a file in the tree, or a
+folder in or above it, that has another mode, owner or group by then, and a file with another number of
+links. It also lists a folder in the tree in which anything was added, removed or renamed. Writing to a
+file doesn't count, nor does adding or removing other things above the tree. A change that's undone in
+time, or comes after the last look, can be missed.
 
 It doesn't see routes through mounts outside the tree or through network shares, or any access
 control other than modes and POSIX ACLs. A place in the tree where a single file is mounted is a

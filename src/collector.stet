@@ -2,9 +2,7 @@
 import system
 import unix { Metadata }
 import ./permissions { AclSearch, Grant, Permissions }
-import ./tree { File, Folder, Name, Stamp, Tree, stamp_of }
-
-data Identity { device: Int, inode: Int }
+import ./tree { File, Folder, Identity, Name, Stamp, Tree, identity_of, stamp_of }
 
 // Where a folder is. Only the root has no parent.
 data Place { parent: Size?, name: Text }
@@ -22,7 +20,7 @@ data Sighting {
 }
 
 // Two names are joined just when they have the same inode. No name is lost or made up, and a file
-// has the permissions and the stamp that were seen at one of its names.
+// has the permissions, the stamp and the number of links that were seen at one of its names.
 spec fn are_joined(files: [File], sightings: [Sighting]) -> Bool {
   (every a in sightings, b in sightings { (a.file == b.file) == (a.identity == b.identity) })
     and (every seen in sightings {
@@ -38,7 +36,7 @@ spec fn are_joined(files: [File], sightings: [Sighting]) -> Bool {
         seen.file == at
           and seen.permissions == file.permissions
           and seen.identity == Identity { device: file.stamp.device, inode: file.stamp.inode }
-          and seen.version.changed == file.stamp.changed
+          and seen.version == Version { links: file.links, changed: file.stamp.changed }
       }
     }
 }
@@ -77,10 +75,6 @@ pub type Collector {
   }
 
 pub fn Collector.new() -> Collector { Collector {} }
-
-fn identity_of(found: Metadata) -> Identity {
-  Identity { device: found.device, inode: found.inode }
-}
 
 fn permissions_of(found: Metadata, acl_search: AclSearch) -> Permissions {
   Permissions { mode: u16(found.mode), user: u32(found.user), group: u32(found.group), acl_search }
@@ -173,7 +167,7 @@ pub fn Collector.add_file(
   @sightings =
     proof_only(@sightings + [Sighting { name, identity, version, permissions, file: at }])
   if at == @files.size {
-    @files.push(File { names: [name], permissions, stamp: stamp_of(found) })
+    @files.push(File { names: [name], permissions, stamp: stamp_of(found), links: found.links })
     @file_versions.push(version)
     return
   }

@@ -20,6 +20,7 @@ pub fn file(folders: [Size], mode: Mode, user: u32 = 0, group: u32 = 0) -> File 
     names: folders.map(at => Name { folder: at, text: "file" }),
     permissions: without_acl(mode, user, group),
     stamp,
+    links: folders.size,
   }
 }
 

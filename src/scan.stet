@@ -9,7 +9,8 @@ import ./collector { Collector }
 import ./mounts
 import ./permissions { AclSearch, Grant }
 import ./quoting { quoted }
-import ./tree { Name, Stamp, Tree, stamp_of }
+import ./second_look { SecondLook, confirms_folder_above }
+import ./tree { Name, Tree, stamp_of }
 
 // A part of the tree that couldn't be examined, or a symbolic link that leads out of it.
 pub data Gap { path: Text, reason: Reason }
@@ -69,17 +70,42 @@ pub fn scan(paths: [Path], seeks_acls: Bool = false) -> Scan {
 
   tree = collector.finish(mounted)
 
-  // A file that was moved may have slipped past the walks, but its folder's stamp shows the move.
-  // It may have gone from one top to another, so none is checked until all have been walked.
-  var latest = Set<Stamp>()
-  for top in opened { add_folder_stamps(edit latest, top.folder) }
-  for at, folder in tree.folders {
-    if folder.is_in_tree and not latest.has(folder.stamp) {
-      gaps.push(Gap { path: tree.folder_path(at), reason: :failed(:changed) })
-    }
+  // A file may have gone from one top to another, so nothing is checked until all have been walked.
+  listed = Set.of(gaps.map(gap => gap.path))
+  for path in changed_paths(tree, opened, survey) {
+    if not listed.has(path) { gaps.push(Gap { path, reason: :failed(:changed) }) }
   }
 
   Scan { tree, tops, gaps, has_mount_list: mounted is not none }
+}
+
+// Returns the paths of the folders and the files that a second look doesn't find as they were.
+fn changed_paths(tree: Tree, tops: [Top], survey: Survey) -> List<Text> {
+  var look = SecondLook(), walked = Set<Text>()
+  for top in tops {
+    if walked.has(top.real_path) { continue }
+    walked.add(top.real_path)
+    look.walk(top.folder, entry => survey.top_paths.has(path_of(entry, top.real_path)))
+  }
+
+  var paths = List<Text>()
+  for at, folder in tree.folders {
+    is_same = if folder.is_in_tree {
+      look.confirms_folder(folder)
+    } else {
+      confirms_folder_above(folder_at(system.any_path(tree.folder_path(at))), folder) catch _ {
+        false
+      }
+    }
+
+    if not is_same { paths.push(tree.folder_path(at)) }
+  }
+
+  for file in tree.files {
+    if not look.confirms_file(file) { paths.push(tree.name_path(file.names[0])) }
+  }
+
+  paths
 }
 
 // Adds the top and what's in it, apart from what an earlier walk entered. Returns its position.
@@ -144,17 +170,6 @@ fn add_missing(edit gaps: List<Gap>, level: Level, folder_path: Str) {
   for name in level.pending {
     gaps.push(Gap { path: "{folder_path}/{name}", reason: :failed(:missing) })
   }
-}
-
-// Adds the stamps of `top` and of the folders below it, apart from any that can't be examined.
-fn add_folder_stamps(edit stamps: Set<Stamp>, top: io.Folder) {
-  stamps.add(stamp_of(file_details.metadata_of(top)))
-  file_trees.walk_in(top, entry => {
-    if entry.event is not :found(:folder) { return :skip }
-    found = file_trees.metadata_of(entry) catch _ { return :skip }
-    stamps.add(stamp_of(found else return :skip))
-    :enter
-  })
 }
 
 // Returns the position of the last one, or none if `real_path` is the root.

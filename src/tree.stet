@@ -4,6 +4,12 @@ import system
 import unix { Metadata }
 import ./permissions { Permissions }
 
+pub data Identity { device: Int, inode: Int }
+
+pub fn identity_of(found: Metadata) -> Identity {
+  Identity { device: found.device, inode: found.inode }
+}
+
 // Which item was seen, and when it had last changed. A chmod gives an item a new stamp, and so does
 // adding, removing or renaming anything in a folder.
 pub data Stamp { device: Int, inode: Int, changed: system.FileTime }
@@ -11,6 +17,8 @@ pub data Stamp { device: Int, inode: Int, changed: system.FileTime }
 pub fn stamp_of(found: Metadata) -> Stamp {
   Stamp { device: found.device, inode: found.inode, changed: found.changed }
 }
+
+pub fn Stamp.identity(self) -> Identity { Identity { device: @device, inode: @inode } }
 
 // `parent` is a position in the tree's folders. Only the root of the file system has none.
 //
@@ -31,10 +39,12 @@ pub data Folder {
 // One hard link. The folders down to it are one route to the file.
 pub data Name { folder: Size, text: Text }
 
+// `links` is how many hard links it had when it was first seen, in the tree or not.
 pub data File {
   names: List<Name>,
   permissions: Permissions,
   stamp: Stamp,
+  links: Int,
   has_unseen_names: Bool = false,
 } where names.size > 0
 
