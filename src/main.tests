@@ -446,6 +446,16 @@ test "a folder or a pattern that's wrong for all of the folders is refused" with
   })
 }
 
+test "with folders that overlap, a pattern for folders still matches no file" with scenarios {
+  patterns = "--sensitive /2027.csv --sensitive /pay/2027.csv --sensitive 2027.csv/"
+  scenarios.run(main, autostart: false, files: [("comp/pay/2027.csv", "id,pay\n")], () => {
+    expect run_command("comp comp/pay comp {patterns}") == CommandResult {
+      exit_code: 2,
+      stderr: "one-mistake: --sensitive 2027.csv/ matches no file\n",
+    }
+  })
+}
+
 test "several folders get one report, whose lists are each cut once" with scenarios {
   expected = """
     Survey of '/srv/hr/pay exports', /srv/hr/comp: 4 sensitive files
