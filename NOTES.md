@@ -1,7 +1,12 @@
 # Notes
 
 ## Open questions about the spec
-None.
+- **Does a link that only matches by its target's name still match once that target is in the tree?** It
+  does here, from each FOLDER that the target is outside. Otherwise `pay/*.csv` would list `pay/latest`,
+  and adding its target's folder would hide the exposed `2027.csv`, against rule 13.
+- **Has a pattern matched if all that it matches is a link to a folder outside the tree?** Not here, as
+  that link is listed whatever the patterns are. So the survey exits with 2 as before, and names something
+  that wasn't surveyed.
 
 ## Rules that must always hold
 1. A file is never shown as safer than its weakest route, and a folder that anyone can enter is
@@ -21,6 +26,7 @@ None.
 11. The order of the folders changes neither a file's protection nor the exit code.
 12. A script that's cut short after the start of its first command changes nothing, and never passes
     for one that worked.
+13. Adding a FOLDER to settle a link never hides a file that a matching link leads to.
 
 ## Other rules
 - The tree is all of the FOLDERs, and each is a top. They're surveyed in the order given, and a folder
@@ -66,8 +72,8 @@ None.
   regroups the file itself if that's safe, as no other barrier is sure to be on its unseen routes.
 - A file that's already exposed isn't counted in any folder's ranking.
 - Patterns are written as in a .gitignore at each top, without `!`, and case matters. One matching
-  name makes a file sensitive. A pattern that matches no file in any FOLDER is an error, even if it
-  matches a link to a folder or a link into the tree.
+  name makes a file sensitive. A pattern that picks no file and lists no link to one is an error, even
+  if it matches an empty folder, or a link to one or to nothing.
 - The plan changes the highest folders that it safely can, which may also hide files that aren't
   sensitive. It never changes an owner, a folder above the tree or one that's mounted twice, and only
   changes a group with `--regroup`. It regroups a higher folder sooner than close a lower one.

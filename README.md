@@ -80,10 +80,9 @@ list every folder. A million files take 3 to 5 seconds and 380 MB, and about twi
 `--regroup`.
 
 That list has what couldn't be read or found, what changed meanwhile, and each symbolic link that
-finally leads to a regular file or a folder outside the tree, or can't be looked up. A link's target isn't surveyed
-or planned for. With `--sensitive`, a link to a file is listed only if a pattern matches the link's
-own path, which counts as that pattern's match. To settle a link, survey the folder that it leads to
-as well, as "Several folders" shows.
+finally leads to a regular file or a folder outside the tree, or can't be looked up. Such a link's
+target isn't surveyed or planned for. To settle a link, survey the folder that it leads to as well, as
+"Several folders" shows.
 
 Once it has seen everything, the survey looks at each item again. It lists a file in the tree, or a
 folder in or above it, that has another mode, owner or group by then, and a file with another number of
@@ -94,6 +93,19 @@ time, or comes after the last look, can be missed.
 It doesn't see routes through mounts outside the tree or through network shares, or any access
 control other than modes and POSIX ACLs. A place in the tree where a single file is mounted is a
 route, but never one of its links. If the system's list of mounts can't be read, every file is unknown.
+
+## Patterns and symbolic links
+
+- If a `--sensitive` pattern matches a link that finally leads into the tree, its target is sensitive:
+  the file, or every file below the folder. Links below that folder then count as matched too.
+- A link to a folder matches as a folder, so `payroll/` matches a link called `payroll`.
+- A link to a file outside the tree is only listed if it's matched, or if a pattern would match it with
+  its target's file name in place of its own. So `'*.csv'` lists `latest` if that leads to `2027.csv`.
+  Either way, that file is sensitive once you add its folder.
+- A pattern that picks a file or lists a link in these ways has matched.
+
+A link is still no route, and its target is shown under its own name. Patterns aren't otherwise read
+through links, so `out/*.csv` doesn't look inside a link `out`.
 
 ## Several folders
 
@@ -106,8 +118,7 @@ They're surveyed in that order, as one tree, with one report, one plan or script
 order changes neither a file's protection nor the exit code.
 - A file with names in several of them is one file, with all those routes. It's known if all its links
   were found.
-- A symbolic link from one into another isn't listed. Its target is surveyed under its own name, so
-  that's the one that a `--sensitive` pattern has to match.
+- A symbolic link from one into another isn't listed. Its target is surveyed under its own name.
 - A pattern is read from the top of each folder, so `/bank.csv` matches /srv/exports/bank.csv, and
   `exports/bank.csv` doesn't. It's an error only if it matches nothing in any of them.
 - The other options apply to the whole run, so `-n` cuts each list once.
@@ -146,9 +157,9 @@ the plan, on the tree as it was surveyed, and doesn't cover what the script does
 - A file is known just when all its hard links were found, and it hadn't changed from one to the next.
   A place where it's mounted doesn't count as a link. Without the list of mounts, no file is known.
 - A folder is recorded once, even if it's above or inside several of the folders that you give.
-- `--sensitive` keeps just the files that a pattern matched, with all their names. All that it drops
+- `--sensitive` keeps just the files that a pattern picked, with all their names. All that it drops
   from "Not surveyed" is links to files, where no pattern matched the link. Which files and links a
-  pattern matches is only tested.
+  pattern picks, by name or through a link, is only tested.
 - A file's count is that of the weakest route that was found. It's 0 just when a stranger could read
   the file by one of those routes.
 - The number beside a folder is exactly how many sensitive files its opening would expose, by the
@@ -198,7 +209,7 @@ and for setgid items with no capabilities.
 
 **Only tested:** reading the tree and its ACLs, noticing what can't be read (also on a failing disk), can't
 be found (test/missing.py has strace fail each call in turn) or
-changes during the survey, where symbolic links lead (test/links.py checks 900 drawn trees against the
+changes during the survey, where symbolic links lead (test/links.py checks 1,500 drawn trees against the
 kernel), which folders are in the tree, that the order of the folders doesn't matter, patterns, account
 names, the refusals of `--regroup` and `--private`, that each step is given the right tree, team,
 options and patterns, that what can be closed isn't regrouped, "Left open", and the printed report and

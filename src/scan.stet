@@ -10,7 +10,7 @@ import ./mounts
 import ./permissions { AclSearch, Grant }
 import ./quoting { quoted }
 import ./second_look { SecondLook, confirms_folder_above }
-import ./tree { Name, Tree, stamp_of }
+import ./tree { Identity, Name, Tree, identity_of, stamp_of }
 
 // A part of the tree that couldn't be examined, or a symbolic link that leads out of it.
 pub data Gap { path: Text, reason: Reason }
@@ -33,8 +33,20 @@ pub Reason is Shown {
   }
 }
 
+// The regular file or the folder that a symbolic link finally leads to, and its real path.
+pub data Target { path: Text, identity: Identity, is_folder: Bool }
+
+// A symbolic link that leads into the tree. It's no route, but a pattern may match it.
+pub data Link { name: Name, target: Target }
+
 // `tops` has the positions of the folders that were asked for, in that order.
-pub data Scan { tree: Tree, tops: List<Size>, gaps: List<Gap>, has_mount_list: Bool }
+pub data Scan {
+  tree: Tree,
+  tops: List<Size>,
+  gaps: List<Gap>,
+  links: List<Link>,
+  has_mount_list: Bool,
+}
 
 // A folder that was asked for. It stays open until the end, so that no other can take its place.
 data Top { path: Path, real_path: Text, folder: io.Folder }
@@ -59,8 +71,10 @@ pub fn scan(paths: [Path], seeks_acls: Bool = false) -> Scan {
   top_paths = Set.of(opened.map(top => Text(top.real_path.trim_suffix("/"))))
   survey = Survey { top_paths, seeks_acls }
   first_points = mounts.read_points()
-  var collector = Collector(), gaps = List<Gap>(), tops = List<Size>()
-  for top in opened { tops.push(walk(edit collector, edit gaps, survey, top)) }
+  var collector = Collector(), gaps = List<Gap>(), links = List<Link>(), tops = List<Size>()
+  for top in opened {
+    tops.push(walk(edit collector, edit gaps, edit links, survey, top))
+  }
 
   // A mount changes no stamp, so count those from both before the walks and after them.
   mounted = match (first_points, mounts.read_points()) {
@@ -76,7 +90,7 @@ pub fn scan(paths: [Path], seeks_acls: Bool = false) -> Scan {
     if not listed.has(path) { gaps.push(Gap { path, reason: :failed(:changed) }) }
   }
 
-  Scan { tree, tops, gaps, has_mount_list: mounted is not none }
+  Scan { tree, tops, gaps, links, has_mount_list: mounted is not none }
 }
 
 // Returns the paths of the folders and the files that a second look doesn't find as they were.
@@ -109,7 +123,13 @@ fn changed_paths(tree: Tree, tops: [Top], survey: Survey) -> List<Text> {
 }
 
 // Adds the top and what's in it, apart from what an earlier walk entered. Returns its position.
-fn walk(edit collector: Collector, edit gaps: List<Gap>, survey: Survey, top: Top) -> Size {
+fn walk(
+  edit collector: Collector,
+  edit gaps: List<Gap>,
+  edit links: List<Link>,
+  survey: Survey,
+  top: Top,
+) -> Size {
   Top { path, real_path, folder } = top
   parent = add_folders_above(edit collector, real_path)
   (_, name) = real_path.cut_last('/')
@@ -141,7 +161,15 @@ fn walk(edit collector: Collector, edit gaps: List<Gap>, survey: Survey, top: To
     }
 
     route.truncate(entry.depth)
-    action = visit(edit collector, edit gaps, edit route, survey, real_path, entry) catch e {
+    action = visit(
+      edit collector,
+      edit gaps,
+      edit links,
+      edit route,
+      survey,
+      real_path,
+      entry,
+    ) catch e {
       gaps.push(Gap { path: path_of(entry, real_path), reason: :failed(e.reason) })
       :skip
     }
@@ -200,6 +228,7 @@ fn path_of(entry: WalkEntry, top_path: Str) -> Text {
 fn visit(
   edit collector: Collector,
   edit gaps: List<Gap>,
+  edit links: List<Link>,
   edit route: List<Level>,
   survey: Survey,
   top_path: Str,
@@ -243,13 +272,22 @@ fn visit(
       acl_search: AclSearch = if survey.seeks_acls { search_file(entry, found) } else { :unknown }
       collector.add_file(parent, name, found, acl_search)
     }
-    // Following a symbolic link takes the same permissions as its target's own route, so it only
-    // matters if that route isn't surveyed.
+    // Following a symbolic link takes the same permissions as its target's own route, so it's only
+    // a gap if that route isn't surveyed.
     :link => {
       path = path_of(entry, top_path)
       link = Name { folder: parent, text: name }
-      if link_reason(system.any_path(path), link, found, survey) is some(reason) {
+      followed = follow(system.any_path(path), found) catch reason {
         gaps.push(Gap { path, reason })
+        none
+      }
+
+      match followed {
+        some(target) if survey.covers(target.path) => links.push(Link { name: link, target })
+        some(target) if target.is_folder =>
+          gaps.push(Gap { path, reason: :link_to_folder(target.path) })
+        some(target) => gaps.push(Gap { path, reason: :link_to_file(target.path, link) })
+        none => {}
       }
     }
     :pipe | :socket | :char_device | :block_device | :unknown => {}
@@ -258,30 +296,34 @@ fn visit(
   :enter
 }
 
-// Returns why the symbolic link at `path` is a gap, if it is one. `found` is what the walk met.
-fn link_reason(path: Path, link: Name, found: Metadata, survey: Survey) -> Reason? {
+// Returns the target of the symbolic link at `path`, or fails with the reason that it can't be
+// told. `found` is what the walk met.
+fn follow(path: Path, found: Metadata) -> Target? {
   FileInfo.forget_causes()
-  reason = way_out(path, link, survey) catch e {
+  target = target_of(path) catch e {
     // A loop and a long name are both `:invalid`, so only the system's own error tells them apart.
     match FileInfo.take_cause(e.reason)?.name() {
       some("ELOOP") => none
-      some("ENAMETOOLONG") => return :too_long
-      else => return :failed(e.reason)
+      some("ENAMETOOLONG") => fail Reason.too_long
+      else => fail Reason.failed(e.reason)
     }
   }
 
   // If a folder above has been moved, the answer was about some other link, or about none.
-  is_same = file_details.metadata(path, follow: false)?.is_same_file(found) else false
-  if is_same { reason } else { :failed(:changed) }
+  again = file_details.metadata(path, follow: false) catch e { fail Reason.failed(e.reason) }
+  if not (again?.is_same_file(found) else false) { fail Reason.failed(:changed) }
+  target
 }
 
-// Returns none unless the link finally leads to a regular file or a folder outside the tree.
-fn way_out(path: Path, link: Name, survey: Survey) -> Reason? {
-  kind = try file_details.metadata(path, follow: true)?.kind
-  if kind is not (:file | :folder) { return none }
-  target = real_path_of(path)
-  if survey.covers(target) { return none }
-  if kind is :file { :link_to_file(target, link) } else { :link_to_folder(target) }
+// Returns none unless the link finally leads to a regular file or a folder.
+fn target_of(path: Path) -> Target? {
+  found = try file_details.metadata(path, follow: true)
+  if found.kind is not (:file | :folder) { return none }
+  Target {
+    path: real_path_of(path),
+    identity: identity_of(found),
+    is_folder: found.kind is :folder,
+  }
 }
 
 // Whether this is one of the tops, or is below one.

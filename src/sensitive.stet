@@ -1,8 +1,8 @@
 // Picks the sensitive files by patterns, which are written as in a .gitignore at each top.
 import glob { GitPattern }
 import ./quoting { quoted }
-import ./scan { Gap, Scan }
-import ./tree { File, Tree }
+import ./scan { Gap, Link, Scan }
+import ./tree { Identity, Tree }
 
 pub type PatternError = malformed(Text) | unmatched(Text) | maybe_in_gap(Text, Gap)
 
@@ -33,9 +33,9 @@ spec fn is_listed(found: Scan, patterns: [Text], gap: Int) -> Bool {
   }
 }
 
-// Keeps each file that has a matching name, along with its other names, and each link to a file
-// outside whose own path matches. With no patterns, every file is sensitive. A pattern that matches
-// nothing fails, since a typo would give an all-clear.
+// Keeps each file that has a matching name or that a matching link leads to, with all its names,
+// and each matching link to a file outside. With no patterns, every file is sensitive. A pattern
+// that keeps nothing fails, since a typo would give an all-clear.
 pub fn keep_sensitive(take found: Scan, patterns: [Text]) -> Scan {
   // Narrowing the survey takes no folder off a route.
   claim if succeeds {
@@ -66,12 +66,13 @@ pub fn keep_sensitive(take found: Scan, patterns: [Text]) -> Scan {
   if patterns.is_empty() { return found }
 
   picks = picks_of(found, patterns)
-  Scan { tree, tops, gaps, has_mount_list } = take found
+  Scan { tree, tops, gaps, links, has_mount_list } = take found
   Tree { folders, files } = take tree
   Scan {
     tree: Tree { folders, files: kept(files, picks.files) },
     tops,
     gaps: kept(gaps, picks.gaps),
+    links,
     has_mount_list,
   }
 }
@@ -141,16 +142,31 @@ fn mark(edit flags: [Bool], positions: [Size]) {
   for position in positions { flags[position] = true }
 }
 
-// `prefix` is a folder's path from one top, with a slash after each name.
-data Place { prefix: Text = "", is_matched: Bool = false }
+// `prefix` is a folder's path from the top at that position, with a slash after each name.
+data Place { top: Size, prefix: Text = "", is_matched: Bool = false }
 
 fn Place.subfolder(self, pattern: GitPattern, name: Str) -> Place {
   path = @prefix + name
-  Place { prefix: "{path}/", is_matched: @is_matched or pattern.matches(path, true) }
+  Place { top: @top, prefix: "{path}/", is_matched: @is_matched or pattern.matches(path, true) }
 }
 
-fn is_match(places: [Place], pattern: GitPattern, name: Str) -> Bool {
-  places.any(place => place.is_matched or pattern.matches(place.prefix + name, false))
+fn Place.matches(self, pattern: GitPattern, name: Str, is_folder: Bool = false) -> Bool {
+  @is_matched or pattern.matches(@prefix + name, is_folder)
+}
+
+// A link to a file also matches by that file's name, from any top that the file is outside. Another
+// top may have the file, but the link still matches, or adding that top would hide the file.
+fn Place.matches_link_to_file(
+  self,
+  pattern: GitPattern,
+  name: Str,
+  target: Str,
+  tree: Tree,
+) -> Bool {
+  (_, target_name) = target.cut_last('/')
+  @matches(pattern, name)
+    or (@matches(pattern, target_name else target)
+      and not target.starts_with("{tree.folder_path(@top).trim_suffix("/")}/"))
 }
 
 // Returns, for each folder, its place below each top that it's in. One top may be inside another.
@@ -164,7 +180,7 @@ fn places_of(found: Scan, pattern: GitPattern) -> List<List<Place>> {
       []
     }
 
-    if tops.has(at) { own.push(Place {}) }
+    if tops.has(at) { own.push(Place { top: at }) }
     places.push(own)
   }
 
@@ -175,19 +191,63 @@ fn places_of(found: Scan, pattern: GitPattern) -> List<List<Place>> {
 data Matches { files: List<Size> = [], gaps: List<Size> = [] }
 
 fn matches_of(found: Scan, pattern: GitPattern) -> Matches {
+  tree = found.tree
   places = places_of(found, pattern)
+  reached = reached_by(found, found.links.filter(link => {
+    Link { name, target } = link
+    places[name.folder].any(place => if target.is_folder {
+      place.matches(pattern, name.text, is_folder: true)
+    } else {
+      place.matches_link_to_file(pattern, name.text, target.path, tree)
+    })
+  }))
+
+  is_reached = tree.folders.map(folder => reached.has(folder.stamp.identity()))
   var matches = Matches {}
-  for at, file in found.tree.files {
-    if file.names.any(name => is_match(places[name.folder], pattern, name.text)) {
+  for at, file in tree.files {
+    if reached.has(file.stamp.identity()) or file.names.any(name => {
+      is_reached[name.folder] or places[name.folder].any(place => place.matches(pattern, name.text))
+    }) {
       matches.files.push(at)
     }
   }
 
   for at, gap in found.gaps {
-    if gap.reason is :link_to_file(_, link) and is_match(places[link.folder], pattern, link.text) {
+    :link_to_file(target, link) = gap.reason else continue
+    if is_reached[link.folder]
+        or places[link.folder].any(
+          place => place.matches_link_to_file(pattern, link.text, target, tree)
+        ) {
       matches.gaps.push(at)
     }
   }
 
   matches
+}
+
+// Returns the targets of these links, the folders below those, the targets of the links in all of
+// those folders, and so on.
+fn reached_by(found: Scan, links: [Link]) -> Set<Identity> {
+  var reached = Set<Identity>()
+  if links.is_empty() { return reached }
+
+  ids = found.tree.folders.map(folder => folder.stamp.identity())
+  var next_from = Map<Identity, List<Identity>>()
+  for at, folder in found.tree.folders {
+    if folder.parent is some(parent) { next_from.get_or_insert(ids[parent], []).push(ids[at]) }
+  }
+
+  for link in found.links {
+    next_from.get_or_insert(ids[link.name.folder], []).push(link.target.identity)
+  }
+
+  var waiting = links.map(link => link.target.identity)
+  while waiting.pop() is some(item) {
+    reached.add(item)
+
+    // Each folder gives up its list just once, so a loop of links ends.
+    if next_from.swap_remove(item) is some(next) { waiting.append(next) }
+  }
+
+  reached
 }

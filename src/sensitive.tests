@@ -1,5 +1,5 @@
 import ./samples { file, folder }
-import ./tree { Folder, Name }
+import ./tree { File, Folder, Name }
 
 // With so few names, a drawn pattern often matches. The last two would trip up a careless matcher.
 table Word | text: Str {
@@ -64,7 +64,7 @@ fn drawn_scan(drawn_folders: [(u8, Word)], drawn_files: [DrawnNames]) -> Scan {
     }),
   })
 
-  Scan { tree: Tree { folders, files }, tops: [2], gaps: [], has_mount_list: true }
+  Scan { tree: Tree { folders, files }, tops: [2], gaps: [], links: [], has_mount_list: true }
 }
 
 fn is_below(tree: Tree, at: Size, top: Size) -> Bool {
