@@ -1,6 +1,6 @@
 #!/usr/bin/env python3
-"""Surveys a wide tree, files with many links, and a tree that's deeper than a path can name. The
-top's subfolders are also given as FOLDERs of their own."""
+"""Surveys a wide tree, files with many links, a long ring of links, and a tree that's deeper than
+a path can name. The top's subfolders are also given as FOLDERs of their own."""
 import os
 import subprocess
 import tempfile
@@ -42,7 +42,20 @@ def deep():
     return "3,000  one mistake from exposed", 1
 
 
+def ring_of_links():
+    """A pattern matches the first folder, and reaches each of the rest by a link in the one before."""
+    with tempfile.TemporaryDirectory(dir="/tmp") as top:
+        for number in range(20_000):
+            os.mkdir(f"{top}/{number}")
+            make_file(f"{top}/{number}/pay.csv")
+            os.symlink(f"../{(number - 1) % 20_000}", f"{top}/{number}/next")
+        command = [os.environ["PROGRAM"], top, "--sensitive=/0/"]
+        result = subprocess.run(command, capture_output=True, text=True, timeout=60)
+        assert result.stdout.startswith(f"Survey of {top}: 20,000 sensitive files\n"), result
+
+
 os.umask(0o022)
+ring_of_links()
 for build in [wide, many_links, many_symbolic_links, deep]:
     # Unlike the working folder, /tmp has no closed folder above it to add to the counts.
     top = tempfile.mkdtemp(dir="/tmp")
