@@ -249,17 +249,7 @@ fn visit(
   name = system.decode_file_name(entry.name)
   match found.kind {
     :folder => {
-      opened = file_trees.open_entry(entry) else fail file_trees.error_at(entry, :missing)
-      grants = read_acl(opened.handle, found.group) catch reason {
-        fail file_trees.error_at(entry, reason)
-      }
-
-      acl_search: AclSearch = if survey.seeks_acls {
-        search_folder(opened.handle, grants)
-      } else {
-        :unknown
-      }
-
+      (grants, acl_search) = folder_acls(entry, found, survey)
       at = collector.add_folder(parent, name, found) catch reason {
         fail file_trees.error_at(entry, reason)
       }
@@ -338,6 +328,22 @@ fn real_path_of(path: Path) -> Text {
     :ok(text) => text
     :failed(reason) => fail io.error(path, reason)
   }
+}
+
+// The folder is closed again before it's listed, so a level of the walk takes just one handle.
+fn folder_acls(entry: WalkEntry, found: Metadata, survey: Survey) -> (List<Grant>, AclSearch) {
+  opened = file_trees.open_entry(entry) else fail file_trees.error_at(entry, :missing)
+  grants = read_acl(opened.handle, found.group) catch reason {
+    fail file_trees.error_at(entry, reason)
+  }
+
+  acl_search: AclSearch = if survey.seeks_acls {
+    search_folder(opened.handle, grants)
+  } else {
+    :unknown
+  }
+
+  (grants, acl_search)
 }
 
 fn read_acl(folder: system.OpenFile, owning_group: Int) -> List<Grant> {
