@@ -5,8 +5,8 @@
   does here, from each FOLDER that the target is outside. Otherwise `pay/*.csv` would list `pay/latest`,
   and adding its target's folder would hide the exposed `2027.csv`, against rule 13.
 - **Has a pattern matched if all that it matches is a link to a folder outside the tree?** Not here, as
-  that link is listed whatever the patterns are. So the survey exits with 2 as before, and names something
-  that wasn't surveyed.
+  that link is listed whatever the patterns are. So the survey exits with 2 as before, and names
+  something that wasn't surveyed.
 
 ## Rules that must always hold
 1. A file is never shown as safer than its weakest route, and a folder that anyone can enter is
@@ -57,8 +57,8 @@
 - "Everyone" is someone who owns nothing on the route and is in none of its groups. A group counts as
   closed however many people are in it.
 - A file is also unknown if it changed between the sightings of two of its names, or has more names
-  than links, not counting mounts. Even a write counts there, as it can't be told from a move. If the list of mounts can't be read, every file is unknown, and the
-  report says why.
+  than links, not counting mounts. Even a write counts there, as it can't be told from a move. If the list
+  of mounts can't be read, every file is unknown, and the report says why.
 - A place counts as a mount if /proc/self/mountinfo has it before the first walk or after the last, even
   if a later mount hides it. So a file that's mounted over its own name is unknown.
 - A folder in which anything is added, removed or renamed while the survey runs is listed as not

@@ -50,12 +50,14 @@ and bash complains and exits with 2. It needs bash 4.4, GNU coreutils and /proc.
 
 It holds each item open, checks it again, and changes it through /proc/self/fd, so nothing that's
 swapped in meanwhile is changed. At worst it opens that for reading, and it never waits at a pipe.
-An item that it can't open is skipped, so an owner who can't read one has to ask root.
+An item that it can't open is skipped, so an owner who can't read one has to ask root. That care is
+slow: 2,000 closings take about 14 seconds, and as many regroupings 24. In a plan of 300,000 changes,
+each takes three times as long.
 
 **The report's plain commands go by name.** If something is swapped in, they can change it, and even
 open a file outside the tree. So use the script if anyone else can rename things in or above the tree.
 
-It also skips a setgid item unless it's run by root or by someone in the item's group, since Linux
+The script also skips a setgid item unless it's run by root or by someone in the item's group, since Linux
 would clear that bit too. Mind that if you type the report's plain `chmod` commands yourself.
 
 Its check can't see:
@@ -88,7 +90,7 @@ Once it has seen everything, the survey looks at each item again. It lists a fil
 folder in or above it, that has another mode, owner or group by then, and a file with another number of
 links. It also lists a folder in the tree in which anything was added, removed or renamed. Writing to a
 file doesn't count, nor does adding or removing other things above the tree. A change that's undone in
-time, or comes after the last look, can be missed.
+time, or comes after an item's last look, can be missed.
 
 It doesn't see routes through mounts outside the tree or through network shares, or any access
 control other than modes and POSIX ACLs. A place in the tree where a single file is mounted is a
@@ -144,7 +146,7 @@ For each route that still can't get two barriers, the list "Left open" has the h
 tree that can't be changed, and the reason.
 
 The script regroups an item only if it's run by root, or by the item's owner while in the new group. It
-can be stopped anywhere, and a second run finishes the job. 2,000 regroupings take about 14 seconds.
+can be stopped anywhere, and a second run finishes the job.
 
 ## How sure it is
 
@@ -205,16 +207,16 @@ and the list of mounts can read a file's contents.
 None changes to another user. To find someone's rights, they give the files the test's own ids where
 the person's would be, and ask access(2) with no capabilities. So someone in several groups is tried as
 one group with several ACL entries. An owner who runs the script is played by root with a made-up `id`,
-and for setgid items with no capabilities.
+and for setgid or unreadable items with no capabilities.
 
-**Only tested:** reading the tree and its ACLs, noticing what can't be read (also on a failing disk), can't
-be found (test/missing.py has strace fail each call in turn) or
-changes during the survey, where symbolic links lead (test/links.py checks 1,500 drawn trees against the
-kernel), which folders are in the tree, that the order of the folders doesn't matter, patterns, account
-names, the refusals of `--regroup` and `--private`, that each step is given the right tree, team,
-options and patterns, that what can be closed isn't regrouped, "Left open", and the printed report and
-script. Finding which names are mounts is tested too, but only with made-up metadata and lists, as are
-folders that are mounted twice. The search for the plan is tested too: that it does as well as every
-change that passes the check would, that it protects a tree that's in the team's group or its members'
-private ones, and that no shorter list does as well if there are no hard links. With hard links, the
-list is short but may not be the shortest.
+**Only tested:** reading the tree and its ACLs, noticing what can't be read (also on a failing disk),
+can't be found (test/missing.py has strace fail each call in turn) or changes during the survey, where
+symbolic links lead (test/links.py checks 1,500 drawn trees against the kernel), which folders are in
+the tree, that the order of the folders doesn't matter, patterns, account names, the refusals of
+`--regroup` and `--private`, that each step is given the right tree, team, options and patterns, that
+what can be closed isn't regrouped, "Left open", and the printed report and script. Finding which names
+are mounts is tested too, but only with made-up metadata and lists, as are folders that are mounted
+twice. The search for the plan is tested too: that it does as well as every change that passes the
+check would, that it protects a tree that's in the team's group or its members' private ones, and that
+no shorter list does as well if there are no hard links. With hard links, the list is short but may not
+be the shortest.

@@ -46,10 +46,10 @@ while_held() {
   exec 3<&-
 }
 
-# bash would wait at a pipe, and follow a link even to a device. Only a folder can be opened with
-# "/.", but a file is first opened by dd, which does neither. It copies nothing, and stays alive by
-# seeking in our pipe, which it does by reading. So once that has taken more than it can hold, dd
-# has the item as its input.
+# A plain redirection would wait at a pipe, and follow a link even to a device. Only a folder can be
+# opened with "/.". A file is first opened by dd, which can refuse to wait or follow, and is then
+# reopened through /proc if it's a regular one. dd copies nothing. It only seeks in the pipe on 4,
+# which it does by reading, so it has the item open from when head is done until we close that pipe.
 hold_open() {
   [[ -f $path ]] || { command exec 3< "$path/."; return; }
   {
