@@ -38,7 +38,8 @@ class Tree:
         self.folders = self.above + self.inside
         for folder in self.folders:
             os.mkdir(folder)
-        os.symlink(self.tops[0], f"{rng.choice(self.inside)}/shortcut.csv")
+        self.shortcut = f"{rng.choice(self.inside)}/shortcut.{'txt' if len(self.inside) % 3 else 'csv'}"
+        os.symlink(self.tops[0], self.shortcut)
         if has_several_tops:
             self.tops += rng.choices(self.inside, k=rng.randrange(3))  # These overlap the others.
             rng.shuffle(self.tops)
@@ -239,6 +240,10 @@ def check_tree(rng, tree, may_regroup):
     files = [names for names in tree.files if any(name.endswith(".csv") for name in names)]
     if files and rng.random() < 0.3:
         options.append("--sensitive=*.csv")
+        if tree.shortcut.endswith(".csv"):
+            below = f"{os.readlink(tree.shortcut)}/"
+            files = [names for names in tree.files
+                     if names in files or any(name.startswith(below) for name in names)]
     else:
         files = tree.files
 
