@@ -4,6 +4,7 @@ and surveys again. For seeds 150 to 329, the plan may regroup, and from 270 on, 
 several folders. To repeat one tree, give its seed as an argument."""
 import collections
 import itertools
+import multiprocessing
 import os
 import random
 import re
@@ -296,8 +297,9 @@ def check_tree(rng, tree, may_regroup):
     assert "  no changes\n" in check_survey(tree, files, options)
 
 
-kernel.skip_unless_available()
-for seed in map(int, sys.argv[1:] or range(390)):
+def check_seed(seed):
+    """Returns the kinds of case that this tree had."""
+    met.clear()
     # Unlike the working folder, /tmp has no closed folder above it to add to the counts.
     with tempfile.TemporaryDirectory(dir="/tmp") as folder:
         os.chmod(folder, 0o755)
@@ -307,6 +309,12 @@ for seed in map(int, sys.argv[1:] or range(390)):
             check_tree(seeded, Tree(seeded, folder, regroups, seed >= 270), regroups)
         except AssertionError as error:
             raise AssertionError(f"the tree with seed {seed} failed") from error
+    return met.copy()
+
+
+kernel.skip_unless_available()
+with multiprocessing.get_context("fork").Pool(3) as pool:
+    met = sum(pool.map(check_seed, map(int, sys.argv[1:] or range(390))), collections.Counter())
 
 # The draws have to go on reaching each kind of case.
 kinds = ["exit code 0", "exit code 1", "gap", "ranked folder", "closed folder", "closed file",
