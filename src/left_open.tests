@@ -1,11 +1,9 @@
 import ./plan { propose }
-import ./samples { Drawn, DrawnFile, DrawnTeam, drawn_team, file, folder, often_open_tree }
+import ./samples {
+  Drawn, DrawnFile, DrawnTeam, comp, comp_team, drawn_team, file, folder, often_open_tree,
+}
 import ./tightening { file_change, folder_change }
 import ./tree { File, Folder }
-
-const comp: u32 = 1
-
-fn comp_team() -> List<Member> { [Member { user: none, groups: [comp] }] }
 
 // The root is above the tree and open, and the top is closed. Then come these folders.
 fn items_in(folders: [Folder], files: [File]) -> List<Item> {

@@ -1,10 +1,8 @@
 import ./permissions { Mode, Permissions }
 import ./regrouping { Private }
-import ./samples { Drawn, DrawnFile, DrawnTeam, Id, drawn_team, file, folder, often_open_tree }
-
-const comp: u32 = 1
-
-fn comp_team() -> List<Member> { [Member { user: none, groups: [comp] }] }
+import ./samples {
+  Drawn, DrawnFile, DrawnTeam, Id, comp, comp_team, drawn_team, file, folder, often_open_tree,
+}
 
 fn proposed(folders: [Folder], files: [File]) -> (List<Size>, List<Size>, List<Leftover>) {
   plan = propose(Tree { folders, files }, comp_team())

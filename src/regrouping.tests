@@ -1,12 +1,9 @@
 import ./permissions { AclSearch, Grant, Mode }
-import ./samples { file, folder }
+import ./samples { comp, comp_team, file, folder }
 
-const comp: u32 = 50
 const ann: u32 = 1001
 const anns_group: u32 = 101
 const anns_own = Private { user: ann, group: anns_group }
-
-fn comp_team() -> List<Member> { [Member { user: none, groups: [comp] }] }
 
 fn open_tree() -> Tree { Tree { folders: [folder(none, 0o755)], files: [] } }
 

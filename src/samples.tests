@@ -1,10 +1,15 @@
-// Small trees for the tests, both written by hand and generated.
+// Small trees and teams for the tests, both written by hand and generated.
 import system
 import ./permissions { AclSearch, Grant, Holder, Mode, Permissions }
 import ./team { Member }
 import ./tree { File, Folder, Name, Stamp, Tree }
 
 const stamp = Stamp { device: 1, inode: 1, changed: system.FileTime.from_seconds(0) }
+
+// The team's group. It's one of the few `Id`s, so that generated items are often in it.
+pub const comp: u32 = 1
+
+pub fn comp_team() -> List<Member> { [Member { user: none, groups: [comp] }] }
 
 fn without_acl(mode: Mode, user: u32, group: u32) -> Permissions {
   Permissions { mode, user, group, acl_search: :absent }

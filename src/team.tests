@@ -1,12 +1,9 @@
 import ./permissions { Grant, Mode }
-import ./samples { file, folder }
+import ./samples { comp, comp_team, file, folder }
 
-const comp: u32 = 50
 const execs: u32 = 60
 const ann: u32 = 1001
 const bob: u32 = 1002
-
-fn comp_team() -> List<Member> { [Member { user: none, groups: [comp] }] }
 
 // Whether an open folder of ann's, in this group, can be closed when it's inside `gate`.
 fn can_close_inside(gate: Folder, group: u32, team: [Member]) -> Bool {
