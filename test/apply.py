@@ -4,26 +4,15 @@ import errno
 import itertools
 import os
 import shutil
-import struct
 import subprocess
-import tempfile
 
 import kernel
-from running import run_script
+from helpers import fresh_folder, mode_of, run, set_acl, skip, touch
+from running import made_up_id, run_script
 
-PROGRAM = os.environ["PROGRAM"]
 OWN_GROUP = str(os.getegid())
 ACL_GROUP = 54321
 OTHER_GROUP = 54322
-
-
-def run(*arguments):
-    return subprocess.run([PROGRAM, *arguments], capture_output=True)
-
-
-def make_file(path):
-    os.makedirs(os.path.dirname(path), exist_ok=True)
-    open(path, "w").close()
 
 
 def states(top):
@@ -49,20 +38,11 @@ def saved_script(top):
     return run(top, "--team", OWN_GROUP, "--script").stdout
 
 
-def mode(path):
-    return os.lstat(path).st_mode & 0o7777
-
-
-def skip(reason):
-    with open(os.environ["SKIP_FILE"], "w") as note:
-        note.write(reason)
-
-
 def hostile_names(top):
     names = [b"-rf", b"a b", b"it's", b"$(touch ran)", b"x\ntouch ran\n", b"\xff'; touch ran; '",
              b"\x1b[2J\\", "Zoë\u202e".encode(), b"*", b"# x"]
     for name in names:
-        make_file(top + b"/" + name + b"/pay.csv")
+        touch(top + b"/" + name + b"/pay.csv")
         os.chmod(top + b"/" + name, 0o2755)
     os.chmod(top, 0o750)
 
@@ -86,8 +66,8 @@ def hostile_names(top):
 
 
 def failed_change(top):
-    make_file(top + b"/a/pay.csv")
-    make_file(top + b"/b/pay.csv")
+    touch(top + b"/a/pay.csv")
+    touch(top + b"/b/pay.csv")
     os.chmod(top, 0o750)
     script = saved_script(top)
     os.rename(top + b"/a", top + b"/moved")
@@ -100,7 +80,7 @@ def replaced_folder(base):
     for target in ["www", "old", None]:
         hr = f"{base.decode()}/{target}/hr"
         places = {"www": f"{hr}/../www", "old": f"{hr}/old"}
-        make_file(f"{hr}/comp/2027.csv")
+        touch(f"{hr}/comp/2027.csv")
         os.mkdir(places["www"])
         os.chmod(hr, 0o750)
         script = saved_script(f"{hr}/comp")
@@ -112,31 +92,30 @@ def replaced_folder(base):
 
         reason = "its path has a symbolic link in it" if target else "it has been replaced"
         assert run_script(script) == (1, [f"'{hr}/comp': skipped, as {reason}"])
-        assert [mode(path) for path in [*places.values(), f"{hr}/comp/."]] == [0o755] * 3
+        assert [mode_of(path) for path in [*places.values(), f"{hr}/comp/."]] == [0o755] * 3
 
 
 def changed_group(top):
     if os.geteuid() != 0:
         return skip("only root can give a folder to another group")
     a, b = top.decode() + "/a", top.decode() + "/b"
-    make_file(f"{a}/1.csv")
-    make_file(f"{b}/2.csv")
+    touch(f"{a}/1.csv")
+    touch(f"{b}/2.csv")
     os.chmod(top, 0o750)
     script = saved_script(top)
     os.chown(a, -1, OTHER_GROUP)
-    make_file(f"{b}/3.csv")
+    touch(f"{b}/3.csv")
     assert run_script(script) == (1, [f"'{a}': skipped, as its group has changed"])
-    assert (mode(a), mode(b)) == (0o755, 0o750)
+    assert (mode_of(a), mode_of(b)) == (0o755, 0o750)
 
     os.chown(a, -1, os.getegid())
     assert run_script(script) == (0, [])
-    assert (mode(a), mode(b)) == (0o750, 0o750)
+    assert (mode_of(a), mode_of(b)) == (0o750, 0o750)
 
 
 def run_as_owner(script, groups):
     """Without its capabilities, root is an ordinary owner to the kernel. `id` says so too."""
-    answers = f'case $1 in -u) echo 1000;; -G) echo {" ".join(map(str, groups))};; *) false;; esac'
-    return run_script(script, kernel.give_up_capabilities, id=answers)
+    return run_script(script, kernel.give_up_capabilities, id=made_up_id(1000, groups))
 
 
 def setgid_complaint(path, group):
@@ -147,7 +126,7 @@ def setgid_folder(hr):
     if os.geteuid() != 0:
         return skip("only root can give a folder to another group")
     comp = hr.decode() + "/comp"
-    make_file(f"{comp}/2027.csv")
+    touch(f"{comp}/2027.csv")
     os.chmod(hr, 0o750)
 
     def script_for(group):
@@ -158,10 +137,10 @@ def setgid_folder(hr):
 
     script = script_for(OTHER_GROUP)
     outcome = run_as_owner(script, [OWN_GROUP])
-    assert mode(comp) == 0o2775 and outcome == (1, [setgid_complaint(comp, OTHER_GROUP)])
-    assert run_script(script) == (0, []) and mode(comp) == 0o2770
+    assert mode_of(comp) == 0o2775 and outcome == (1, [setgid_complaint(comp, OTHER_GROUP)])
+    assert run_script(script) == (0, []) and mode_of(comp) == 0o2770
     assert run_as_owner(script, [OWN_GROUP]) == (0, [])
-    assert run_as_owner(script_for(os.getegid()), [OWN_GROUP]) == (0, []) and mode(comp) == 0o2770
+    assert run_as_owner(script_for(os.getegid()), [OWN_GROUP]) == (0, []) and mode_of(comp) == 0o2770
 
 
 def every_special_bit(top):
@@ -172,7 +151,7 @@ def every_special_bit(top):
     for bits, is_folder, group in itertools.product(range(8), [False, True],
                                                     [os.getegid(), OTHER_GROUP]):
         path = f"{top.decode()}/{bits} {is_folder} {group}"
-        make_file(f"{path}/pay.csv" if is_folder else path)
+        touch(f"{path}/pay.csv" if is_folder else path)
         os.chown(path, -1, group)
         items[path] = (bits << 9 | 0o775, group)
 
@@ -185,13 +164,13 @@ def every_special_bit(top):
         complaints = []
         for path, (before, group) in items.items():
             is_refused = groups and before & 0o2000 and group == OTHER_GROUP
-            assert mode(path) == (before if is_refused else before & 0o7770), (path, groups)
+            assert mode_of(path) == (before if is_refused else before & 0o7770), (path, groups)
             complaints += [setgid_complaint(path, group)] if is_refused else []
         assert (code, sorted(lines)) == (1 if complaints else 0, sorted(complaints))
 
 
 def chmod_that_misses(top):
-    make_file(top + b"/a/pay.csv")
+    touch(top + b"/a/pay.csv")
     os.chmod(top, 0o750)
     script, a = saved_script(top), top.decode() + "/a"
     for line, complaint in [
@@ -208,42 +187,36 @@ def unreadable_to_its_owner(top):
         return skip("only root can close a file that its owner can't read")
     a, b = top.decode() + "/a.csv", top.decode() + "/b.csv"
     for path, before in [(a, 0o244), (b, 0o644)]:
-        make_file(path)
+        touch(path)
         os.chmod(path, before)
     script = saved_script(top)
     assert run_as_owner(script, [OWN_GROUP]) == (1, [f"'{a}': skipped, as it can't be opened"])
-    assert (mode(a), mode(b)) == (0o244, 0o640)
-    assert run_script(script) == (0, []) and mode(a) == 0o240
+    assert (mode_of(a), mode_of(b)) == (0o244, 0o640)
+    assert run_script(script) == (0, []) and mode_of(a) == 0o240
 
 
 def odd_birth_time(top):
     """Some disks keep none, and on others it can be later than the change time."""
-    make_file(top + b"/a/pay.csv")
+    touch(top + b"/a/pay.csv")
     os.chmod(top, 0o750)
     for born in ["0.000000000", "9000000000.000000000"]:
         os.chmod(top + b"/a", 0o755)
         line = f'format=$(echo "$2" | sed s/%.9W/{born}/); shift 2; {shutil.which("stat")} -c "$format" "$@"'
         assert run_script(saved_script(top), stat=line) == (0, [])
-        assert mode(top + b"/a") == 0o750
-
-
-def let_acl_group_in(path, others):
-    no_id = 0xFFFFFFFF
-    entries = [(1, 7, no_id), (4, 5, no_id), (8, 5, ACL_GROUP), (16, 5, no_id), (32, others, no_id)]
-    stored = struct.pack("<I", 2) + b"".join(struct.pack("<HHI", *entry) for entry in entries)
-    os.setxattr(path, "system.posix_acl_access", stored)
+        assert mode_of(top + b"/a") == 0o750
 
 
 def team_by_acl(top):
-    make_file(top + b"/named/pay.csv")
-    make_file(top + b"/unnamed/pay.csv")
+    touch(top + b"/named/pay.csv")
+    touch(top + b"/unnamed/pay.csv")
+    os.chmod(top, 0o750)
     try:
-        let_acl_group_in(top, others=0)
+        set_acl(top, groups=[(ACL_GROUP, 5)])
     except OSError as error:
         if error.errno != errno.EOPNOTSUPP:
             raise
         return skip("this disk has no ACLs, so the last case wasn't tried")
-    let_acl_group_in(top + b"/named", others=5)
+    set_acl(top + b"/named", groups=[(ACL_GROUP, 5)])
 
     # The team enters `unnamed` as others, so that has to stay open.
     assert apply_plan(top, str(ACL_GROUP)) == {top + b"/named": 0o750}
@@ -252,6 +225,5 @@ def team_by_acl(top):
 os.umask(0o022)
 for case in [hostile_names, failed_change, replaced_folder, changed_group, every_special_bit,
              setgid_folder, chmod_that_misses, unreadable_to_its_owner, odd_birth_time, team_by_acl]:
-    # Unlike the working folder, /tmp has no closed folder above it to add to the counts.
-    with tempfile.TemporaryDirectory(dir=b"/tmp") as folder:
-        case(folder)
+    with fresh_folder(0o700) as folder:
+        case(os.fsencode(folder))

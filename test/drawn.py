@@ -6,7 +6,6 @@ import collections
 import itertools
 import multiprocessing
 import os
-import random
 import re
 import shlex
 import subprocess
@@ -14,6 +13,7 @@ import sys
 import tempfile
 
 import kernel
+from helpers import drawing, mode_of, run
 from kernel import IDS, SPARE_IDS
 
 PEOPLE = [
@@ -83,8 +83,8 @@ class Tree:
 
     def barriers(self, name):
         route = [path for path in self.folders if name.startswith(f"{path}/")]
-        closed = [path for path in route if not mode(path) & 1]
-        return closed + ([] if mode(name) & 4 else ["its own mode"])
+        closed = [path for path in route if not mode_of(path) & 1]
+        return closed + ([] if mode_of(name) & 4 else ["its own mode"])
 
     def count(self, names):
         return min(len(self.barriers(name)) for name in names)
@@ -101,13 +101,8 @@ class Tree:
         return [names for names in files if any(rights[name] & 4 for name in names)]
 
 
-def mode(path):
-    return os.lstat(path).st_mode & 0o7777
-
-
 def survey(tree, options, **how):
-    command = [os.environ["PROGRAM"], *tree.tops, "--all", *options]
-    return subprocess.run(command, capture_output=True, text=True, timeout=60, **how)
+    return run(*tree.tops, "--all", *options, text=True, **how)
 
 
 def check_listed(tree, text, files):
@@ -152,7 +147,7 @@ def check_survey(tree, files, options):
     # Make each mistake for real, and see what it exposes.
     risks = []
     for folder in tree.folders:
-        before = mode(folder)
+        before = mode_of(folder)
         os.chmod(folder, before | 0o007)
         if gain := len(tree.exposed(files)) - len(exposed):
             risks.append((gain, folder, before, folder in tree.above))
@@ -195,7 +190,7 @@ def check_regrouped(path, before, private):
     """`before` has the permissions that were drawn for an item that's now in another group."""
     group_bits, others_bits = before["mode"] >> 3 & 7, before["mode"] & 7
     assert os.lstat(path).st_gid == SPARE_IDS + 1 and not before["acl"], path
-    assert mode(path) == before["mode"] & 0o1700 | others_bits << 3 and before["mode"] < 0o2000, path
+    assert mode_of(path) == before["mode"] & 0o1700 | others_bits << 3 and before["mode"] < 0o2000, path
     assert others_bits & ~group_bits == 0, path
     assert group_bits == others_bits or private.get(before["group"]) == before["user"], path
 
@@ -221,7 +216,7 @@ def check_left_open(tree, files, options, text):
             # A top that could be changed stays open if the file is exposed through another anyway.
             if len({route[0] for route in routes}) > 1 and tree.count(names) == 0:
                 routes = [route[can_change(tree, route[0], options):] for route in routes]
-            highest = {next(path for path in route if mode(path) & (4 if path in names else 1))
+            highest = {next(path for path in route if mode_of(path) & (4 if path in names else 1))
                        for route in routes}
             assert highest & set(listed), text
             explained |= highest
@@ -262,18 +257,18 @@ def check_tree(rng, tree, may_regroup):
         if os.lstat(path).st_gid != SPARE_IDS + permissions["group"]:
             assert may_regroup and path not in tree.above
             check_regrouped(path, permissions, private)
-            comment = f"{permissions['mode']:03o} to {mode(path):03o}, group "
+            comment = f"{permissions['mode']:03o} to {mode_of(path):03o}, group "
             comment += f"{SPARE_IDS + permissions['group']} to {SPARE_IDS + 1}"
             changed.append((os.lstat(path).st_ino, comment))
             met["regrouped folder" if path in tree.folders else "regrouped file"] += 1
             met["private group"] += permissions["mode"] >> 3 & 7 != permissions["mode"] & 7
-            permissions.update(mode=mode(path), group=1)
-        elif mode(path) != permissions["mode"]:
+            permissions.update(mode=mode_of(path), group=1)
+        elif mode_of(path) != permissions["mode"]:
             is_last_execute_bit = path not in tree.folders and permissions["mode"] & 0o111 == 0o001
             kept_bits = 0o7771 if is_last_execute_bit else 0o7770
-            assert path not in tree.above and mode(path) == permissions["mode"] & kept_bits
-            changed.append((os.lstat(path).st_ino, f"{permissions['mode']:03o} to {mode(path):03o}"))
-            permissions["mode"] = mode(path)
+            assert path not in tree.above and mode_of(path) == permissions["mode"] & kept_bits
+            changed.append((os.lstat(path).st_ino, f"{permissions['mode']:03o} to {mode_of(path):03o}"))
+            permissions["mode"] = mode_of(path)
             met["closed folder" if path in tree.folders else "closed file"] += 1
     shown = [(os.lstat(shlex.split(path)[0]).st_ino, comment) for path, comment
              in re.findall(r"^  (?:.* && )?chmod o-rwx? (.*)  # (.*)$", plan, re.M)]
@@ -300,15 +295,9 @@ def check_tree(rng, tree, may_regroup):
 def check_seed(seed):
     """Returns the kinds of case that this tree had."""
     met.clear()
-    # Unlike the working folder, /tmp has no closed folder above it to add to the counts.
-    with tempfile.TemporaryDirectory(dir="/tmp") as folder:
-        os.chmod(folder, 0o755)
-        seeded = random.Random(seed)
-        try:
-            regroups = 150 <= seed < 330
-            check_tree(seeded, Tree(seeded, folder, regroups, seed >= 270), regroups)
-        except AssertionError as error:
-            raise AssertionError(f"the tree with seed {seed} failed") from error
+    regroups = 150 <= seed < 330
+    with drawing(seed) as (rng, folder):
+        check_tree(rng, Tree(rng, folder, regroups, seed >= 270), regroups)
     return met.copy()
 
 

@@ -12,7 +12,8 @@ import os
 import random
 import struct
 import sys
-import tempfile
+
+from helpers import fresh_folder, set_acl, skip
 
 IDS = [1, 2, 3]  # There are few, so that people and files often share them.
 SPARE_IDS = 54000  # On the disk, an id that isn't the person's has this added.
@@ -58,26 +59,19 @@ def label(path, permissions, person=None):
 
     os.chown(path, user(permissions["user"]), group(permissions["group"]))
     if acl := permissions["acl"]:
-        # Each entry is a tag, an id and rights. The chmod fills in the owner, the mask and others.
-        no_id = 0xFFFFFFFF
-        entries = [(1, no_id, 0), (4, no_id, acl["owning_group"]), (16, no_id, 0), (32, no_id, 0)]
-        entries += [(2, user(number), digit) for number, digit in acl["users"]]
-        entries += [(8, group(number), digit) for number, digit in acl["groups"]]
-        entries.sort()
-        stored = b"".join(struct.pack("<HHI", tag, digit, who) for tag, who, digit in entries)
-        os.setxattr(path, "system.posix_acl_access", struct.pack("<I", 2) + stored)
+        set_acl(path, [(user(number), digit) for number, digit in acl["users"]],
+                [(group(number), digit) for number, digit in acl["groups"]], acl["owning_group"])
     os.chmod(path, permissions["mode"])
 
 
 def skip_unless_available():
     """Ends the script as skipped if this machine can't label files."""
     acl = {"owning_group": 7, "users": [], "groups": []}
-    with tempfile.TemporaryDirectory(dir="/tmp") as folder:
+    with fresh_folder() as folder:
         try:
             label(folder, {"mode": 0o777, "user": 1, "group": 1, "acl": acl})
         except OSError as error:
-            with open(os.environ["SKIP_FILE"], "w") as note:
-                note.write(f"this needs root, and ACLs in /tmp: {error.strerror}")
+            skip(f"this needs root, and ACLs in /tmp: {error.strerror}")
             sys.exit(0)
 
 
@@ -126,5 +120,5 @@ if __name__ == "__main__":
     skip_unless_available()
     seeded = random.Random(1)
     for _ in range(3000):
-        with tempfile.TemporaryDirectory(dir="/tmp") as empty_folder:
+        with fresh_folder() as empty_folder:
             print(json.dumps(draw_case(seeded, empty_folder)))

@@ -5,15 +5,13 @@ To repeat one tree, give its seed as an argument."""
 import collections
 import errno
 import os
-import random
 import re
 import shlex
 import stat
-import subprocess
 import sys
-import tempfile
 
 import kernel
+from helpers import drawing, run, touch
 
 REASONS = {errno.EACCES: "access is denied", errno.ENAMETOOLONG: "a name or a path is too long"}
 # Each is given a path from a top, which ends with a slash if it leads to a folder.
@@ -34,8 +32,7 @@ def draw_links(rng, base, top):
         os.mkdir(folder, 0o700)
     files = [f"{folder}/it's.txt" for folder in folders[1:]]
     files += [f"{rng.choice(folders[:3])}/{name}" for name in ["bank.dat", "pay.csv"] if rng.random() < 0.6]
-    for file in files:
-        open(file, "w").close()
+    touch(*files)
     os.mkfifo(f"{base}/pipe")
 
     links = [f"{rng.choice(folders[:3])}/{at}.{rng.choice(['csv', 'txt'])}"
@@ -98,8 +95,7 @@ def picks(pattern, tops, files, links):
 
 
 def survey(tops, patterns):
-    command = [os.environ["PROGRAM"], *tops, "--all"] + [f"--sensitive={each}" for each in patterns]
-    return subprocess.run(command, capture_output=True, text=True, timeout=60)
+    return run(*tops, "--all", *(f"--sensitive={each}" for each in patterns), text=True)
 
 
 def shown_files(result):
@@ -152,11 +148,8 @@ def check_tree(rng, base, has_several_tops):
 
 kernel.give_up_capabilities()  # So that `locked` keeps even root out.
 for seed in map(int, sys.argv[1:] or range(1500)):
-    with tempfile.TemporaryDirectory(dir="/tmp") as folder:
-        try:
-            check_tree(random.Random(seed), folder, seed >= 600)
-        except AssertionError as error:
-            raise AssertionError(f"the tree with seed {seed} failed") from error
+    with drawing(seed, 0o700) as (seeded, folder):
+        check_tree(seeded, folder, seed >= 600)
 
 # The draws have to go on reaching each kind of case.
 kinds = ["file", "folder", "inside", "other kind", "ENOENT", "ENOTDIR", "ELOOP", "EACCES",

@@ -7,20 +7,14 @@ import re
 import shutil
 import subprocess
 import sys
-import tempfile
+
+from helpers import fresh_folder, run, skip, touch
 
 OPENS, EXAMINES = "openat,openat2", "newfstatat,statx"
 
 
-def make(*paths):
-    for path in paths:
-        os.makedirs(os.path.dirname(path), exist_ok=True)
-        open(path, "x").close()
-
-
 def survey(faults, *options):
-    command = ["strace", "-f", "-o", "trace", *faults, os.environ["PROGRAM"], "comp", "--all", *options]
-    return subprocess.run(command, capture_output=True, text=True, timeout=60)
+    return run("comp", "--all", *options, under=["strace", "-f", "-o", "trace", *faults], text=True)
 
 
 def not_surveyed(result):
@@ -28,7 +22,7 @@ def not_surveyed(result):
 
 
 def by_name():
-    make("comp/pay/1.csv")
+    touch("comp/pay/1.csv")
     for path, calls, options in [("comp/pay", OPENS, []), ("comp/pay", EXAMINES, []),
                                  ("comp/pay/1.csv", EXAMINES, []),
                                  ("comp/pay/1.csv", OPENS, ["--team=62000", "--regroup=62000"])]:
@@ -63,24 +57,22 @@ def check_any_call(calls, files, endings):
 
 
 def at_any_call():
-    make(*(files := ["comp/a/b/1.csv", "comp/a/2.csv", "comp/3.csv", "comp/z/4.csv"]))
+    touch(*(files := ["comp/a/b/1.csv", "comp/a/2.csv", "comp/3.csv", "comp/z/4.csv"]))
     os.symlink("3.csv", "comp/link")
     check_any_call(f"{OPENS},{EXAMINES},getdents64", files, ["", "+"])
 
 
 def in_a_deep_tree():
     """The walk can't keep this many folders open, so it opens some again on its way back up."""
-    make(*(files := [f"comp/{'a/' * depth}z.csv" for depth in range(0, 80, 4)]))
+    touch(*(files := [f"comp/{'a/' * depth}z.csv" for depth in range(0, 80, 4)]))
     check_any_call(OPENS, files, [""])
 
 
 if not shutil.which("strace") or subprocess.run(["strace", "true"], capture_output=True).returncode:
-    with open(os.environ["SKIP_FILE"], "w") as note:
-        note.write("this needs strace")
+    skip("this needs strace")
     sys.exit(0)
 
 os.umask(0o022)
 for case in [by_name, at_any_call, in_a_deep_tree]:
-    with tempfile.TemporaryDirectory(dir="/tmp") as folder:
-        os.chdir(folder)
+    with fresh_folder(0o700):
         case()

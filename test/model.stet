@@ -8,7 +8,8 @@ import /src/linux { Person, allows, digit_has, enters, file_allows }
 import /src/permissions { Grant, Holder, Mode, Permissions, Right }
 import /src/tree { Folder, Stamp }
 
-const helper: [u8] = embed "kernel.py"
+const kernel_py: [u8] = embed "kernel.py"
+const helpers_py: [u8] = embed "helpers.py"
 
 data Case is Json { person: DrawnPerson, folders: List<Entry>, files: List<Entry> }
 data DrawnPerson is Json { user: u32, groups: List<u32> }
@@ -104,7 +105,8 @@ fn agrees(case: Case) -> Bool {
 }
 
 fn main() -> u8 {
-  io.save("kernel.py", helper)
+  io.save("kernel.py", kernel_py)
+  io.save("helpers.py", helpers_py)
   for line in exec.output("python3 kernel.py", timeout: 5m).lines() {
     if not agrees(json.decode<Case>(line)) {
       io.print_error("the model and the kernel disagree on {line}")

@@ -3,23 +3,13 @@
 import os
 import re
 import shutil
-import struct
-import subprocess
-import tempfile
 
 import kernel
-from running import interrupted, run_script
+from helpers import ANN, ANNS, BOB, BOBS, TEAM, fresh_folder, make, relabel, run, set_acl
+from running import interrupted, made_up_id, run_script
 
-TEAM, ANN, BOB = 62000, 61001, 61002
 REGROUP = ["--regroup", str(TEAM)]
 BOBS_OWN = ["--private", f"{BOB}:{BOB}"]
-
-
-def make(path, mode, user=ANN, group=None):
-    """Makes a file if the name has a dot in it, and else a folder."""
-    open(path, "x").close() if "." in os.path.basename(path) else os.mkdir(path)
-    os.chown(path, user, user if group is None else group)
-    os.chmod(path, mode)
 
 
 def state(path):
@@ -28,8 +18,7 @@ def state(path):
 
 
 def survey(*options):
-    command = [os.environ["PROGRAM"], "comp", "--team", str(TEAM), *options]
-    return subprocess.run(command, capture_output=True, timeout=60)
+    return run("comp", "--team", str(TEAM), *options)
 
 
 def plan(*options):
@@ -44,26 +33,17 @@ def left_open(*options):
     return dict(line.strip().split(": ") for line in report.partition("Left open:\n")[2].splitlines())
 
 
-def add_acl(path, user, rights, kind="access"):
-    """Gives the user these rights, and leaves the mode as it is."""
-    mode, no_id = state(path)[0], 0xFFFFFFFF
-    entries = [(1, mode >> 6 & 7, no_id), (2, rights, user), (4, mode >> 3 & 7, no_id),
-               (16, mode >> 3 & 7, no_id), (32, mode & 7, no_id)]
-    stored = struct.pack("<I", 2) + b"".join(struct.pack("<HHI", *entry) for entry in entries)
-    os.setxattr(path, f"system.posix_acl_{kind}", stored)
-
-
 def script(*options):
     return survey(*REGROUP, *options, "--script").stdout
 
 
 def members_folders():
-    make("comp/offer.csv", 0o644)
-    make("comp/ann", 0o755)
-    make("comp/ann/1.csv", 0o644)
-    make("comp/ann/2.csv", 0o644)
-    make("comp/bands", 0o2775, 0, TEAM)
-    make("comp/bands/b.csv", 0o644)
+    make("comp/offer.csv", 0o644, ANNS)
+    make("comp/ann", 0o755, ANNS)
+    make("comp/ann/1.csv", 0o644, ANNS)
+    make("comp/ann/2.csv", 0o644, ANNS)
+    make("comp/bands", 0o2775)
+    make("comp/bands/b.csv", 0o644, ANNS)
     assert plan() == ({"bands": "2775 to 2770"}, "1 of 4") and b"--regroup" in survey().stdout
     assert plan(*REGROUP) == ({
         "bands": "2775 to 2770",
@@ -78,8 +58,8 @@ def members_folders():
 
 
 def private_group():
-    make("comp/bob", 0o775, BOB)
-    make("comp/bob/3.csv", 0o664, BOB)
+    make("comp/bob", 0o775, BOBS)
+    make("comp/bob/3.csv", 0o664, BOBS)
     assert plan(*REGROUP) == plan(*REGROUP, "--private", "61003:61002") == ({}, "0 of 1")
     [(path, reason)] = left_open().items()
     assert path == "bob" and reason.endswith("add --private 61002:61002")
@@ -90,32 +70,32 @@ def private_group():
 
 def never_regrouped():
     for name, mode in [("a", 0o755), ("b", 0o2755), ("c", 0o705)]:
-        make(f"comp/{name}", mode)
-        make(f"comp/{name}/x.csv", 0o644)
-    add_acl("comp/a", 61009, 5)
+        make(f"comp/{name}", mode, ANNS)
+        make(f"comp/{name}/x.csv", 0o644, ANNS)
+    set_acl("comp/a", users=[(61009, 5)])
     comment = "644 to 640, group 61001 to 62000"
     assert plan(*REGROUP) == ({f"{name}/x.csv": comment for name in "abc"}, "3 of 3")
     assert left_open() == {}
 
-    add_acl("comp/b/x.csv", 61009, 4)
+    set_acl("comp/b/x.csv", users=[(61009, 4)])
     assert plan(*REGROUP) == ({f"{name}/x.csv": comment for name in "ac"}, "2 of 3")
     assert left_open() == {"b": "it's setgid"}
 
 
 def default_acl():
-    make("comp/ann", 0o755)
-    make("comp/ann/1.csv", 0o664)
-    add_acl("comp/ann", 61009, 5, "default")
+    make("comp/ann", 0o755, ANNS)
+    make("comp/ann/1.csv", 0o664, ANNS)
+    set_acl("comp/ann", users=[(61009, 5)], kind="default")
     assert plan(*REGROUP) == ({}, "0 of 1") and left_open() == {"ann": "it has an ACL"}
 
 
 def member_outside_the_group():
-    make("comp/ann", 0o755)
-    make("comp/ann/1.csv", 0o644)
+    make("comp/ann", 0o755, ANNS)
+    make("comp/ann/1.csv", 0o644, ANNS)
     member = ["--member", "61005"]
     assert plan(*REGROUP, *member) == ({"ann": "755 to 750, group 61001 to 62000"}, "1 of 1")
 
-    add_acl("comp", 61005, 5)
+    set_acl("comp", users=[(61005, 5)])
     assert plan(*REGROUP, *member) == ({}, "0 of 1")
     assert left_open(*member) == {
         "ann": "someone on the team may need it without being in group 62000"}
@@ -128,7 +108,7 @@ def complaint(name, reason):
 def rights_of_people(path):
     """Asks the kernel about a twin of the item, for everyone but its owner."""
     mode, group = state(path)
-    make(twin := f"twin {os.path.basename(path)}", mode)
+    make(twin := f"twin {os.path.basename(path)}", mode, ANNS)
     rights = {}
     for groups in [(), (TEAM,), (BOB,), (TEAM, BOB)]:
         permissions = {"mode": mode, "user": 1, "group": group, "acl": None}
@@ -140,17 +120,12 @@ def rights_of_people(path):
 
 def bobs_items():
     """Yields a folder and then a file, each alone in the plan, with their modes at each stage."""
-    make("comp/bob", 0o775, BOB)
-    make("comp/bob/3.csv", 0o664, BOB)
+    make("comp/bob", 0o775, BOBS)
+    make("comp/bob/3.csv", 0o664, BOBS)
     yield "bob", 0o775, 0o755, 0o750
     shutil.rmtree("comp/bob")
-    make("comp/4.csv", 0o664, BOB)
+    make("comp/4.csv", 0o664, BOBS)
     yield "4.csv", 0o664, 0o644, 0o640
-
-
-def reset(path, mode, group=BOB):
-    os.chown(path, -1, group)
-    os.chmod(path, mode)
 
 
 def stopped_anywhere():
@@ -163,7 +138,7 @@ def stopped_anywhere():
             assert rights[(TEAM,)] == before & 7 == had[(TEAM,)], state(path)
             assert all(rights[groups] & ~had[groups] == 0 for groups in had), state(path)
             assert run_script(saved) == (0, []) and state(path) == (after, TEAM)
-            reset(path, before)
+            relabel(path, before, BOBS)
         assert stages == {(before, BOB), (halfway, BOB), (halfway, TEAM), (after, TEAM)}
 
 
@@ -171,16 +146,16 @@ def swapped_anywhere():
     """Bob's secret has the same owner and group, so a chgrp would open it to the team."""
     for name, before, _, after in bobs_items():
         path, secret, saved = f"comp/{name}", f"secret-{name}", script(*BOBS_OWN)
-        make(secret, before & 0o770, BOB)
+        make(secret, before & 0o770, BOBS)
         for swap in ["mv", "ln -sr"]:
             outcomes = set()
-            reset(path, before)
+            relabel(path, before, BOBS)
             for code, lines in interrupted(saved, f"mv {path} aside; {swap} {secret} {path}"):
                 os.remove(path) if os.path.islink(path) else os.rename(path, secret)
                 os.rename("aside", path)
                 assert state(secret) == (before & 0o770, BOB) and len(lines) == code, lines
                 outcomes.add((code, state(path)))
-                reset(path, before)
+                relabel(path, before, BOBS)
             assert outcomes == {(1, (before, BOB)), (1, (after, TEAM)), (0, (after, TEAM))}
 
 
@@ -203,12 +178,12 @@ def changed_since_the_survey():
             (halfway, ANN, "its group has changed"),
             (after, ANN, "its group has changed"),
         ]:
-            reset(path, mode, group)
+            relabel(path, mode, (BOB, group))
             assert run_script(saved) == complaint(name, f"skipped, as {reason}")
             assert state(path) == (mode, group)
 
-        reset(path, before)
-        add_acl(path, 61009, 0)
+        relabel(path, before, BOBS)
+        set_acl(path, users=[(61009, 0)])
         assert run_script(saved) == complaint(name, "skipped, as it now has an ACL")
         os.chown(path, ANN, -1)
         assert run_script(saved) == complaint(name, "skipped, as its owner has changed")
@@ -217,7 +192,7 @@ def changed_since_the_survey():
 
 def step_that_misses():
     """No step is taken unless the one before it worked."""
-    make("comp/4.csv", 0o664, BOB)
+    make("comp/4.csv", 0o664, BOBS)
     saved = script(*BOBS_OWN)
     for fakes, left, reason in [
         ({"chmod": "true"}, (0o664, BOB),
@@ -233,21 +208,17 @@ def step_that_misses():
 
 
 def who_runs_it():
-    make("comp/ann", 0o755)
-    make("comp/ann/1.csv", 0o644)
+    make("comp/ann", 0o755, ANNS)
+    make("comp/ann/1.csv", 0o644, ANNS)
     saved = script("--member", "61005")
     refusal = "skipped, as only root, or its owner 61001 if in group 62000, can regroup it"
-    for user, groups in [(ANN, f"{ANN}"), (ANN, f"1{TEAM} {TEAM}1"), (BOB, f"{BOB} {TEAM}")]:
+    for user, groups in [(ANN, [ANN]), (ANN, [f"1{TEAM}", f"{TEAM}1"]), (BOB, [BOB, TEAM])]:
         assert run_script(saved, id=made_up_id(user, groups)) == complaint("ann", refusal)
         assert state("comp/ann") == (0o755, ANN)
 
-    assert run_script(saved, id=made_up_id(ANN, f"{ANN} {TEAM}")) == (0, [])
+    assert run_script(saved, id=made_up_id(ANN, [ANN, TEAM])) == (0, [])
     assert state("comp/ann") == (0o750, TEAM)
-    assert run_script(saved, id=made_up_id(BOB, BOB)) == (0, [])
-
-
-def made_up_id(user, groups):
-    return f"case $1 in -u) echo {user};; -G) echo {groups};; *) false;; esac"
+    assert run_script(saved, id=made_up_id(BOB, [BOB])) == (0, [])
 
 
 def hostile_names():
@@ -256,25 +227,22 @@ def hostile_names():
              b"\x1b[2J\\", b"*", b"# x", b"a && touch ran"]
     paths = [os.fsdecode(b"comp/" + name + ending) for name in names for ending in [b"", b".csv"]]
     for path in paths:
-        make(path, 0o775, BOB)
+        make(path, 0o775, BOBS)
         if os.path.isdir(path):
-            make(f"{path}/pay.csv", 0o644)
+            make(f"{path}/pay.csv", 0o644, ANNS)
 
     report = survey(*REGROUP, *BOBS_OWN).stdout
     for commands in [script(*BOBS_OWN), b"\n".join(re.findall(rb"^  ch.*", report, re.M))]:
         assert run_script(commands) == (0, []) and not os.path.exists("ran")
         for path in paths:
             assert state(path) == (0o750, TEAM)
-            reset(path, 0o775)
+            relabel(path, 0o775, BOBS)
 
 
 kernel.skip_unless_available()
 for case in [members_folders, private_group, never_regrouped, default_acl,
              member_outside_the_group, stopped_anywhere, swapped_anywhere, swapped_for_a_pipe,
              changed_since_the_survey, step_that_misses, who_runs_it, hostile_names]:
-    # Unlike the working folder, /tmp has no closed folder above it to add to the counts.
-    with tempfile.TemporaryDirectory(dir="/tmp") as folder:
-        os.chmod(folder, 0o755)
-        os.chdir(folder)
-        make("comp", 0o770, 0, TEAM)
+    with fresh_folder():
+        make("comp", 0o770)
         case()

@@ -20,6 +20,11 @@ def run_script(script, prepare=None, **fakes):
     return result.returncode, result.stderr.decode().splitlines()
 
 
+def made_up_id(user, groups):
+    """Returns a fake for `id`, which tells the script that this user runs it."""
+    return f'case $1 in -u) echo {user};; -G) echo {" ".join(map(str, groups))};; *) false;; esac'
+
+
 def interrupted(saved, action):
     """Runs the script again and again, doing the action before its first command, then before its
     second, and so on. Each run's outcome is yielded."""

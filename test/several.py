@@ -2,32 +2,21 @@
 """Surveys two real folders that are side by side, `comp` and `exports`, in either order."""
 import os
 import re
-import subprocess
-import tempfile
 
 import kernel
+from helpers import ANNS, TEAM, fresh_folder, make, run
 from running import run_script
-
-TEAM, ANN = 62000, 61001
-
-
-def make(path, mode, user=0, group=TEAM):
-    """Makes a file if the name has a dot in it, and else a folder."""
-    open(path, "x").close() if "." in path else os.mkdir(path)
-    os.chown(path, user, group)
-    os.chmod(path, mode)
-
-
-def run(*arguments):
-    command = [os.environ["PROGRAM"], *arguments, "--team", str(TEAM)]
-    return subprocess.run(command, capture_output=True, timeout=60)
 
 
 def survey(*arguments):
     """Returns the exit code, the four numbers of the tally, and the report with short paths."""
-    result = run(*arguments)
+    result = run(*arguments, f"--team={TEAM}")
     report = result.stdout.decode().replace(f"{os.getcwd()}/", "")
     return result.returncode, [int(line.split()[0]) for line in report.splitlines()[1:5]], report
+
+
+def script(*arguments):
+    return run(*arguments, f"--team={TEAM}", "--script").stdout
 
 
 def section(report, title):
@@ -50,7 +39,7 @@ def hard_link(both):
     first_name = {"comp": "comp/pay/2027.csv", "exports": "exports/bank.csv"}[both[0]]
     assert section(report, "Plan") == [f"  chmod o-rwx {first_name}  # 644 to 640"]
     assert "That leaves 1 of 1 " in report
-    assert run_script(run(*both, "--script").stdout) == (0, []) and survey(*both)[0] == 0
+    assert run_script(script(*both)) == (0, []) and survey(*both)[0] == 0
 
 
 def symbolic_link(both):
@@ -68,8 +57,8 @@ def symbolic_link(both):
 
 
 def regrouping(both):
-    make("comp/ann", 0o755, ANN, ANN)
-    make("comp/ann/1.csv", 0o644, ANN, ANN)
+    make("comp/ann", 0o755, ANNS)
+    make("comp/ann/1.csv", 0o644, ANNS)
     os.chmod("exports", 0o755)
     make("exports/2.csv", 0o644)
     make("exports/3.csv", 0o644)
@@ -82,7 +71,7 @@ def regrouping(both):
         "  chmod o-rwx exports/2.csv  # 644 to 640",
         "  chmod o-rwx exports/3.csv  # 644 to 640"]
     assert "That leaves 3 of 3 " in report
-    assert run_script(run(*arguments, "--script").stdout) == (0, []) and survey(*both)[0] == 0
+    assert run_script(script(*arguments)) == (0, []) and survey(*both)[0] == 0
 
 
 def patterns(both):
@@ -128,7 +117,7 @@ def matching_link_to_a_folder(both):
             "        1  comp/notes.txt  (only barrier: comp)"]
         assert section(report, "Files with two") == ["        3  comp/payroll/1.csv  (3 barriers)"]
 
-    assert run(*both, "--sensitive", "out/*.dat").returncode == 2
+    assert survey(*both, "--sensitive", "out/*.dat")[0] == 2
 
 
 def link_to_a_matching_name(both):
@@ -147,8 +136,8 @@ def link_to_a_matching_name(both):
 
 def left_open_is_in_the_tree(both):
     """`far` is met after one of the folders, but it's above the other."""
-    make("far", 0o775, ANN, ANN)
-    make("far/old", 0o775, ANN, ANN)
+    make("far", 0o775, ANNS)
+    make("far/old", 0o775, ANNS)
     make("far/old/1.csv", 0o640)
     report = survey(both[0], "far/old", both[1], "--regroup", str(TEAM))[2]
     assert [line.split(":")[0] for line in section(report, "Left open")] == ["  far/old"]
@@ -159,8 +148,7 @@ def inner_folder_that_cannot_be_entered(both):
     make("comp/pay", 0o600)
     make("comp/pay/1.csv", 0o640)
     folders = ["comp/pay" if name == "exports" else name for name in both]
-    result = subprocess.run([os.environ["PROGRAM"], *folders], capture_output=True, timeout=60,
-                            preexec_fn=kernel.give_up_capabilities)
+    result = run(*folders, preexec_fn=kernel.give_up_capabilities)
     assert (result.returncode, result.stdout) == (2, b"") and b"comp/pay" in result.stderr, result
 
 
@@ -169,11 +157,7 @@ for case in [hard_link, symbolic_link, regrouping, patterns, matching_link_to_a_
              matching_link_to_a_folder, link_to_a_matching_name, left_open_is_in_the_tree,
              inner_folder_that_cannot_be_entered]:
     for order in [["comp", "exports"], ["exports", "comp"]]:
-        # Unlike the working folder, /tmp has no closed folder above it to add to the counts.
-        with tempfile.TemporaryDirectory(dir="/tmp") as folder:
-            os.chmod(folder, 0o755)
-            os.chdir(folder)
+        with fresh_folder():
             make("comp", 0o770)
             make("exports", 0o770)
             case(order)
-            os.chdir("/")

@@ -3,19 +3,17 @@
 one tree, give its seed as an argument."""
 import collections
 import os
-import random
 import re
 import shlex
 import shutil
 import stat
 import subprocess
 import sys
-import tempfile
 import time
 
 import kernel
+from helpers import ANN, TEAM, drawing, make, run
 
-TEAM, OTHER_ID = 54001, 54002
 Item = collections.namedtuple("Item", "inode user group mode")
 met = collections.Counter()
 
@@ -25,26 +23,20 @@ def item_at(path):
     return Item(found.st_ino, found.st_uid, found.st_gid, stat.S_IMODE(found.st_mode))
 
 
-def make(path, is_folder, mode, user=0, group=TEAM):
-    os.mkdir(path) if is_folder else open(path, "x").close()
-    os.chown(path, user, group)
-    os.chmod(path, mode)
-
-
 class Tree:
     """A drawn tree in `base`, with room beside it for what's moved out."""
 
     def __init__(self, rng, base):
         self.rng, self.base, self.top = rng, base, f"{base}/above/top"
         self.removed_inodes = set()  # A disk may give one of these to the next item that's made.
-        make(f"{base}/above", True, 0o755)
-        make(self.top, True, rng.choice([0o755, 0o750]))
+        make(f"{base}/above", 0o755)
+        make(self.top, rng.choice([0o755, 0o750]))
         folders = [self.top]
         for at in range(rng.randrange(5)):
             folders.append(f"{rng.choice(folders)}/dir {at}")
-            make(folders[-1], True, rng.choice([0o755, 0o1777, 0o2775]))
+            make(folders[-1], rng.choice([0o755, 0o1777, 0o2775]))
         for at in range(rng.randrange(1, 7)):
-            make(f"{rng.choice(folders)}/{at}*.csv", False, rng.choice([0o644, 0o647, 0o2755, 0o44]))
+            make(f"{rng.choice(folders)}/{at}*.csv", rng.choice([0o644, 0o647, 0o2755, 0o44]))
 
     def items(self):
         paths = [f"{folder}/{name}" for folder, inner, files in os.walk(self.base)
@@ -56,7 +48,7 @@ class Tree:
         item, is_folder = item_at(path), os.path.isdir(path)
 
         def make_twin(at):
-            make(at, is_folder, item.mode, item.user, item.group)
+            make(at, item.mode, (item.user, item.group), is_folder)
 
         kind = self.rng.choice(["move", "link to it", "link to a twin", "twin", "remake", "refill",
                                 "owner", "group", "mode", "close", "write", "move and return"])
@@ -77,7 +69,7 @@ class Tree:
             self.removed_inodes |= before - {each.inode for each in self.items().values()}
             make_twin(path)
         elif kind in ["owner", "group"]:
-            os.chown(path, *((OTHER_ID, -1) if kind == "owner" else (-1, OTHER_ID)))
+            os.chown(path, *((ANN, -1) if kind == "owner" else (-1, ANN)))
         elif kind == "mode":
             os.chmod(path, item.mode ^ 1 << self.rng.randrange(12))
         elif kind == "close":
@@ -90,8 +82,7 @@ class Tree:
 
 
 def survey(tree, *options):
-    command = [os.environ["PROGRAM"], tree.top, f"--team={TEAM}", *options]
-    return subprocess.run(command, capture_output=True, text=True, timeout=60).stdout
+    return run(tree.top, f"--team={TEAM}", *options, text=True).stdout
 
 
 def check_run(tree, script, surveyed, plan):
@@ -128,14 +119,8 @@ def check_tree(rng, tree):
 
 kernel.skip_unless_available()
 for seed in map(int, sys.argv[1:] or range(250)):
-    # Unlike the working folder, /tmp has no closed folder above it to add to the counts.
-    with tempfile.TemporaryDirectory(dir="/tmp") as folder:
-        os.chmod(folder, 0o755)
-        seeded = random.Random(seed)
-        try:
-            check_tree(seeded, Tree(seeded, folder))
-        except AssertionError as error:
-            raise AssertionError(f"the tree with seed {seed} failed") from error
+    with drawing(seed) as (seeded, folder):
+        check_tree(seeded, Tree(seeded, folder))
 
 # The draws have to go on reaching each kind of case.
 kinds = ["exit code 0", "exit code 1", "changed", "done already"]

@@ -4,22 +4,14 @@ import ctypes
 import os
 import select
 import shutil
-import subprocess
-import tempfile
 import threading
 
 import kernel
+from helpers import ANN, ANNS, TEAM, fresh_folder, make, relabel, run
 from running import interrupted, run_script
 
-TEAM, ANN = 62000, 61001
 CLOSED = [("file", 0o664), ("file", 0o4775), ("folder", 0o775)]
 REGROUPED = [("file", 0o664, ANN), ("folder", 0o775, ANN)]
-
-
-def make(path, kind, mode, user, group):
-    os.mkdir(path) if kind == "folder" else open(path, "x").close()
-    os.chown(path, user, group)
-    os.chmod(path, mode)
 
 
 def state(path):
@@ -29,19 +21,18 @@ def state(path):
 
 def plan_for(kind, mode, group=TEAM):
     """Returns a script that changes just comp/a. If that's in Ann's group, it's regrouped."""
-    make("comp", "folder", 0o770, 0, TEAM)
-    make("comp/a", kind, mode, ANN, group)
+    make("comp", 0o770)
+    make("comp/a", mode, (ANN, group), is_folder=kind == "folder")
     if kind == "folder":
-        make("comp/a/1.csv", "file", 0o644, ANN, ANN)
-    command = [os.environ["PROGRAM"], "comp", f"--team={TEAM}", "--script"]
-    command += [f"--regroup={TEAM}", f"--private={ANN}:{ANN}"] if group == ANN else []
-    return subprocess.run(command, capture_output=True, timeout=60).stdout
+        make("comp/a/1.csv", 0o644, ANNS)
+    options = [f"--regroup={TEAM}", f"--private={ANN}:{ANN}"] if group == ANN else []
+    return run("comp", f"--team={TEAM}", "--script", *options).stdout
 
 
 def in_the_middle_of_chmod(kind, mode):
     """Like the real one, this chmod reads a mode by the name that it's given, and then sets one."""
     saved = plan_for(kind, mode)
-    make("secret", kind, 0o700 if kind == "folder" else 0o600, 0, TEAM)
+    make("secret", 0o700 if kind == "folder" else 0o600, is_folder=kind == "folder")
     had = state("secret")
     for swap in ["ln -sr", "mv"]:
         chmod = (f'mode=$(stat -Lc %a "$2"); mv comp/a aside; {swap} secret comp/a; '
@@ -58,8 +49,8 @@ def in_the_middle_of_chmod(kind, mode):
 
 def with_twin(kind, mode, group):
     """Only its inode tells other/a from comp/a, so any change that reaches it will show."""
-    make("other", "folder", 0o770, 0, TEAM)
-    make("other/a", kind, mode, ANN, group)
+    make("other", 0o770)
+    make("other/a", mode, (ANN, group), is_folder=kind == "folder")
     return plan_for(kind, mode, group)
 
 
@@ -69,8 +60,7 @@ def check_and_reset(outcome, mode, group):
     assert state("other/a") == (mode, ANN, group), f"the twin was changed: {outcome}"
     assert code in [0, 1] and len(lines) == code, outcome
     assert code == 1 or (state("comp/a")[0] & 7, state("comp/a")[2]) == (0, TEAM), outcome
-    os.chown("comp/a", ANN, group)
-    os.chmod("comp/a", mode)
+    relabel("comp/a", mode, (ANN, group))
 
 
 def before_any_command(kind, mode, group=TEAM):
@@ -130,8 +120,5 @@ for case, items in [(in_the_middle_of_chmod, CLOSED), (before_any_command, CLOSE
                     (for_a_pipe, [CLOSED[0], CLOSED[2], REGROUPED[0]]),
                     (all_the_time, CLOSED + REGROUPED)]:
     for item in items:
-        # Unlike the working folder, /tmp has no closed folder above it to add to the counts.
-        with tempfile.TemporaryDirectory(dir="/tmp") as folder:
-            os.chmod(folder, 0o755)
-            os.chdir(folder)
+        with fresh_folder():
             case(*item)
