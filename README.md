@@ -255,7 +255,7 @@ These tests run against the kernel. They're skipped unless they run as root and 
   runs each plan's script, compares the rights of 32 people before and after, and surveys again. About
   140 of the plans may regroup. 120 of the trees are in several folders, which may overlap, and are
   surveyed in two orders.
-- test/regroup.py kills the script before each command of a regrouping, and swaps the item there.
+- test/regroup.py kills the script before each command of a regrouping.
 - test/swaps.py swaps an item for its twin before each command of a closing or a regrouping, in the
   middle of a `chmod`, and by a loop that races the script. It swaps in pipes too.
 - test/cut.py cuts a script at every byte.

@@ -142,32 +142,6 @@ def stopped_anywhere():
         assert stages == {(before, BOB), (halfway, BOB), (halfway, TEAM), (after, TEAM)}
 
 
-def swapped_anywhere():
-    """Bob's secret has the same owner and group, so a chgrp would open it to the team."""
-    for name, before, _, after in bobs_items():
-        path, secret, saved = f"comp/{name}", f"secret-{name}", script(*BOBS_OWN)
-        make(secret, before & 0o770, BOBS)
-        for swap in ["mv", "ln -sr"]:
-            outcomes = set()
-            relabel(path, before, BOBS)
-            for code, lines in interrupted(saved, f"mv {path} aside; {swap} {secret} {path}"):
-                os.remove(path) if os.path.islink(path) else os.rename(path, secret)
-                os.rename("aside", path)
-                assert state(secret) == (before & 0o770, BOB) and len(lines) == code, lines
-                outcomes.add((code, state(path)))
-                relabel(path, before, BOBS)
-            assert outcomes == {(1, (before, BOB)), (1, (after, TEAM)), (0, (after, TEAM))}
-
-
-def swapped_for_a_pipe():
-    for name, *_ in bobs_items():
-        swap = f'{shutil.which("stat")} "$@"; mv comp/{name} "aside {name}"; mkfifo comp/{name}'
-        outcome = run_script(script(*BOBS_OWN), stat=swap)
-        assert outcome == complaint(name, "skipped, as it can't be opened")
-        os.remove(f"comp/{name}")
-        os.rename(f"aside {name}", f"comp/{name}")
-
-
 def changed_since_the_survey():
     for name, before, halfway, after in bobs_items():
         path, saved = f"comp/{name}", script(*BOBS_OWN)
@@ -241,8 +215,8 @@ def hostile_names():
 
 kernel.skip_unless_available()
 for case in [members_folders, private_group, never_regrouped, default_acl,
-             member_outside_the_group, stopped_anywhere, swapped_anywhere, swapped_for_a_pipe,
-             changed_since_the_survey, step_that_misses, who_runs_it, hostile_names]:
+             member_outside_the_group, stopped_anywhere, changed_since_the_survey,
+             step_that_misses, who_runs_it, hostile_names]:
     with fresh_folder():
         make("comp", 0o770)
         case()

@@ -29,6 +29,16 @@ def plan_for(kind, mode, group=TEAM):
     return run("comp", f"--team={TEAM}", "--script", *options).stdout
 
 
+def swap_back(path, other):
+    """Undoes a swap that moved the item to `aside`, and put the other or a link to it in its place."""
+    os.remove(path) if os.path.islink(path) else os.rename(path, other)
+    os.rename("aside", path)
+
+
+def complaint(reason):
+    return 1, [f"'{os.getcwd()}/comp/a': {reason}"]
+
+
 def in_the_middle_of_chmod(kind, mode):
     """Like the real one, this chmod reads a mode by the name that it's given, and then sets one."""
     saved = plan_for(kind, mode)
@@ -38,13 +48,28 @@ def in_the_middle_of_chmod(kind, mode):
         chmod = (f'mode=$(stat -Lc %a "$2"); mv comp/a aside; {swap} secret comp/a; '
                  f'{shutil.which("chmod")} "${{mode%?}}0" "$2"')
         outcome = run_script(saved, chmod=chmod)
-        os.remove("comp/a") if os.path.islink("comp/a") else os.rename("comp/a", "secret")
-        os.rename("aside", "comp/a")
+        swap_back("comp/a", "secret")
         assert state("secret") == had, f"secret became {state('secret')[0]:o}"
-        assert outcome == (1, [f"'{os.getcwd()}/comp/a': it was moved or replaced during its chmod"])
+        assert outcome == complaint("it was moved or replaced during its chmod")
         os.chmod("comp/a", mode)
 
     assert run_script(saved) == (0, []) and state("comp/a") == (mode & 0o7770, ANN, TEAM)
+
+
+def for_a_secret_in_the_old_group(kind, mode, group):
+    """Ann's secret has the same owner and group, so a chgrp would open it to the team."""
+    saved = plan_for(kind, mode, group)
+    make("secret", mode & 0o770, ANNS, is_folder=kind == "folder")
+    had, before = state("secret"), state("comp/a")
+    after = 0o750 if kind == "folder" else 0o640, ANN, TEAM
+    for swap in ["mv", "ln -sr"]:
+        outcomes = set()
+        for code, lines in interrupted(saved, f"mv comp/a aside; {swap} secret comp/a"):
+            swap_back("comp/a", "secret")
+            assert state("secret") == had and len(lines) == code, lines
+            outcomes.add((code, state("comp/a")))
+            relabel("comp/a", mode, ANNS)
+        assert outcomes == {(1, before), (1, after), (0, after)}
 
 
 def with_twin(kind, mode, group):
@@ -69,8 +94,7 @@ def before_any_command(kind, mode, group=TEAM):
                              ("mv", "comp", "other")]:
         codes = set()
         for outcome in interrupted(saved, f"mv {path} aside; {swap} {twin} {path}"):
-            os.remove(path) if os.path.islink(path) else os.rename(path, twin)
-            os.rename("aside", path)
+            swap_back(path, twin)
             check_and_reset(outcome, mode, group)
             codes.add(outcome[0])
         assert codes == {0, 1}
@@ -89,6 +113,12 @@ def for_a_pipe(kind, mode, group=TEAM):
             os.rename("aside", "comp/a")
             check_and_reset(outcome, mode, group)
     assert not select.select([watch], [], [], 0)[0], "the pipe was opened"
+
+
+def for_a_pipe_after_the_first_check(kind, mode, group=TEAM):
+    swap = f'{shutil.which("stat")} "$@"; mv comp/a aside; mkfifo comp/a'
+    outcome = run_script(plan_for(kind, mode, group), stat=swap)
+    assert outcome == complaint("skipped, as it can't be opened")
 
 
 def all_the_time(kind, mode, group=TEAM):
@@ -116,8 +146,10 @@ def all_the_time(kind, mode, group=TEAM):
 
 
 kernel.skip_unless_available()
-for case, items in [(in_the_middle_of_chmod, CLOSED), (before_any_command, CLOSED + REGROUPED),
+for case, items in [(in_the_middle_of_chmod, CLOSED), (for_a_secret_in_the_old_group, REGROUPED),
+                    (before_any_command, CLOSED + REGROUPED),
                     (for_a_pipe, [CLOSED[0], CLOSED[2], REGROUPED[0]]),
+                    (for_a_pipe_after_the_first_check, CLOSED + REGROUPED),
                     (all_the_time, CLOSED + REGROUPED)]:
     for item in items:
         with fresh_folder():
