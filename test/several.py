@@ -1,26 +1,11 @@
 #!/usr/bin/env python3
 """Surveys two real folders that are side by side, `comp` and `exports`, in either order."""
 import os
-import re
 
 import kernel
-from helpers import ANNS, TEAM, fresh_folder, make, run
+from helpers import ANNS, TEAM, make, run
 from running import run_script
-
-
-def survey(*arguments):
-    """Returns the exit code, the four numbers of the tally, and the report with short paths."""
-    result = run(*arguments, f"--team={TEAM}")
-    report = result.stdout.decode().replace(f"{os.getcwd()}/", "")
-    return result.returncode, [int(line.split()[0]) for line in report.splitlines()[1:5]], report
-
-
-def script(*arguments):
-    return run(*arguments, f"--team={TEAM}", "--script").stdout
-
-
-def section(report, title):
-    return re.search(f"^{title}.*:\n((?:  .*\n)*)", report, re.M)[1].splitlines()
+from side_by_side import in_either_order, script, section, survey
 
 
 def hard_link(both):
@@ -74,66 +59,6 @@ def regrouping(both):
     assert run_script(script(*arguments)) == (0, []) and survey(*both)[0] == 0
 
 
-def patterns(both):
-    make("comp/1.csv", 0o640)
-    make("exports/notes.txt", 0o644)
-    assert survey(*both, "--sensitive", "*.csv")[:2] == (0, [0, 0, 1, 0])
-    assert survey(*both, "--sensitive", "*.csv", "--sensitive", "/notes.txt")[:2] == (1, [0, 1, 1, 0])
-
-
-def matching_link_to_a_file(both):
-    os.chmod("comp", 0o750)
-    os.chmod("exports", 0o755)
-    make("comp/1.csv", 0o640)
-    make("exports/bank.dat", 0o644)
-    make("exports/notes.txt", 0o644)
-    os.symlink("../exports/bank.dat", "comp/bank.csv")
-    assert survey("comp", "--sensitive", "*.csv")[0] == 3
-
-    code, tally, report = survey(*both, "--sensitive", "*.csv")
-    assert (code, tally) == (1, [1, 0, 1, 0]), report
-    assert section(report, "Files with fewer") == ["        0  exports/bank.dat  (no barrier)"]
-    assert section(report, "Plan") == ["  chmod o-rwx exports  # 755 to 750",
-                                       "  chmod o-rwx exports/bank.dat  # 644 to 640"]
-    assert "That leaves 2 of 2 " in report
-    assert survey(*both, "--sensitive", "bank.csv")[:2] == (1, [1, 0, 0, 0])
-
-
-def matching_link_to_a_folder(both):
-    os.chmod("comp", 0o750)
-    os.chmod("exports", 0o755)
-    make("comp/payroll", 0o750)
-    make("comp/payroll/1.csv", 0o640)
-    for path in ["comp/notes.txt", "comp/other.txt", "exports/bank.dat"]:
-        make(path, 0o644)
-    os.symlink("../../exports", "comp/payroll/out")
-    os.symlink("../comp/payroll", "exports/back")
-    os.symlink("../comp/notes.txt", "exports/more")
-    for pattern in ["payroll/", "out/"]:
-        code, tally, report = survey(*both, "--sensitive", pattern, "--all")
-        assert (code, tally) == (1, [1, 1, 1, 0]), report
-        assert section(report, "Files with fewer") == [
-            "        0  exports/bank.dat  (no barrier)",
-            "        1  comp/notes.txt  (only barrier: comp)"]
-        assert section(report, "Files with two") == ["        3  comp/payroll/1.csv  (3 barriers)"]
-
-    assert survey(*both, "--sensitive", "out/*.dat")[0] == 2
-
-
-def link_to_a_matching_name(both):
-    os.chmod("comp", 0o750)
-    os.chmod("exports", 0o755)
-    make("comp/1.csv", 0o640)
-    make("exports/2027.csv", 0o644)
-    make("exports/notes.txt", 0o644)
-    os.symlink("../exports/2027.csv", "comp/latest")
-    os.symlink("../exports/notes.txt", "comp/help")
-    code, _, report = survey("comp", "--sensitive", "*.csv")
-    assert code == 3 and section(report, "Not surveyed") == [
-        "  comp/latest: leads outside the tree, to exports/2027.csv"]
-    assert survey(*both, "--sensitive", "*.csv")[:2] == (1, [1, 0, 1, 0])
-
-
 def left_open_is_in_the_tree(both):
     """`far` is met after one of the folders, but it's above the other."""
     make("far", 0o775, ANNS)
@@ -153,11 +78,5 @@ def inner_folder_that_cannot_be_entered(both):
 
 
 kernel.skip_unless_available()
-for case in [hard_link, symbolic_link, regrouping, patterns, matching_link_to_a_file,
-             matching_link_to_a_folder, link_to_a_matching_name, left_open_is_in_the_tree,
-             inner_folder_that_cannot_be_entered]:
-    for order in [["comp", "exports"], ["exports", "comp"]]:
-        with fresh_folder():
-            make("comp", 0o770)
-            make("exports", 0o770)
-            case(order)
+in_either_order(hard_link, symbolic_link, regrouping, left_open_is_in_the_tree,
+                inner_folder_that_cannot_be_entered)
