@@ -28,7 +28,7 @@ met = collections.Counter()
 class Tree:
     """A drawn tree on the disk, and the folders above it. Each file is a list of its names."""
 
-    def __init__(self, rng, base, may_regroup, has_several_tops):
+    def __init__(self, rng, base, may_regroup, has_several_tops, has_matching_link):
         self.above, self.tops = [f"{base}/above"], [f"{base}/above/top"]
         if has_several_tops:
             self.above.append(f"{base}/above/far")
@@ -39,7 +39,7 @@ class Tree:
         self.folders = self.above + self.inside
         for folder in self.folders:
             os.mkdir(folder)
-        self.shortcut = f"{rng.choice(self.inside)}/shortcut.{'txt' if len(self.inside) % 3 else 'csv'}"
+        self.shortcut = f"{rng.choice(self.inside)}/shortcut.{'csv' if has_matching_link else 'txt'}"
         os.symlink(self.tops[0], self.shortcut)
         if has_several_tops:
             self.tops += rng.choices(self.inside, k=rng.randrange(3))  # These overlap the others.
@@ -238,8 +238,10 @@ def check_tree(rng, tree, may_regroup):
         options.append("--sensitive=*.csv")
         if tree.shortcut.endswith(".csv"):
             below = f"{os.readlink(tree.shortcut)}/"
-            files = [names for names in tree.files
-                     if names in files or any(name.startswith(below) for name in names)]
+            linked = [names for names in tree.files if any(name.startswith(below) for name in names)]
+            met["picked by the link"] += sum(names not in files for names in linked)
+            files = [names for names in tree.files if names in files or names in linked]
+        met["not picked"] += len(tree.files) - len(files)
     else:
         files = tree.files
 
@@ -296,8 +298,11 @@ def check_seed(seed):
     """Returns the kinds of case that this tree had."""
     met.clear()
     regroups = 150 <= seed < 330
+    # A link that matches '*.csv' picks all of the top that it leads to. If every tree had one, the
+    # pattern would seldom leave a file out.
+    has_matching_link = seed % 3 == 0
     with drawing(seed) as (rng, folder):
-        check_tree(rng, Tree(rng, folder, regroups, seed >= 270), regroups)
+        check_tree(rng, Tree(rng, folder, regroups, seed >= 270, has_matching_link), regroups)
     return met.copy()
 
 
@@ -307,5 +312,6 @@ with multiprocessing.get_context("fork").Pool(3) as pool:
 
 # The draws have to go on reaching each kind of case.
 kinds = ["exit code 0", "exit code 1", "gap", "ranked folder", "closed folder", "closed file",
-         "leftover", "regrouped folder", "regrouped file", "private group", "left open"]
+         "leftover", "regrouped folder", "regrouped file", "private group", "left open",
+         "picked by the link", "not picked"]
 assert sys.argv[1:] or all(met[kind] >= 10 for kind in kinds), met
