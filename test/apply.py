@@ -65,6 +65,15 @@ def hostile_names(top):
     assert not os.path.exists("ran")
 
 
+def empty_folder(top):
+    os.chmod(top, 0o750)
+    result = run(top, "--team", "62000")
+    assert result.returncode == 0 and b": 0 sensitive files\n" in result.stdout, result
+    assert b"\n  no changes\nThat leaves 0 of 0 " in result.stdout, result
+    assert run_script(run(top, "--team", "62000", "--script").stdout) == (0, [])
+    assert mode_of(top) == 0o750 and not os.listdir(top)
+
+
 def failed_change(top):
     touch(top + b"/a/pay.csv")
     touch(top + b"/b/pay.csv")
@@ -223,7 +232,8 @@ def team_by_acl(top):
 
 
 os.umask(0o022)
-for case in [hostile_names, failed_change, replaced_folder, changed_group, every_special_bit,
-             setgid_folder, chmod_that_misses, unreadable_to_its_owner, odd_birth_time, team_by_acl]:
+for case in [hostile_names, empty_folder, failed_change, replaced_folder, changed_group,
+             every_special_bit, setgid_folder, chmod_that_misses, unreadable_to_its_owner,
+             odd_birth_time, team_by_acl]:
     with fresh_folder(0o700) as folder:
         case(os.fsencode(folder))

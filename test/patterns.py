@@ -3,7 +3,7 @@
 import os
 
 import kernel
-from helpers import make
+from helpers import make, run
 from side_by_side import in_either_order, section, survey
 
 
@@ -67,5 +67,34 @@ def link_to_a_matching_name(both):
     assert survey(*both, "--sensitive", "*.csv")[:2] == (1, [1, 0, 1, 0])
 
 
+def link_that_matches_by_its_targets_name_alone(both):
+    """Adding the target's folder settles the link, and mustn't lose the file."""
+    os.chmod("comp", 0o750)
+    os.chmod("exports", 0o755)
+    make("comp/pay", 0o755)
+    make("exports/2027.csv", 0o644)
+    make("exports/notes.txt", 0o644)
+    os.symlink("../../exports/2027.csv", "comp/pay/latest")
+    code, tally, report = survey("comp", "--sensitive", "pay/*.csv")
+    assert (code, tally) == (3, [0, 0, 0, 0]) and section(report, "Not surveyed") == [
+        "  comp/pay/latest: leads outside the tree, to exports/2027.csv"]
+    assert survey(*both, "--sensitive", "pay/*.csv")[:2] == (1, [1, 0, 0, 0])
+
+
+def only_a_link_to_an_outside_folder(both):
+    os.chmod("comp", 0o750)
+    os.chmod("exports", 0o755)
+    make("exports/2027.csv", 0o644)
+    make("exports/notes.txt", 0o644)
+    os.symlink("../exports", "comp/payroll")
+    result = run("comp", "--sensitive", "payroll/", text=True)
+    assert (result.returncode, result.stdout) == (2, ""), result
+    assert result.stderr.replace(f"{os.getcwd()}/", "") == (
+        "one-mistake: --sensitive payroll/ matches no file that was found, "
+        "but comp/payroll wasn't surveyed: leads outside the tree, to exports\n"), result
+    assert survey(*both, "--sensitive", "payroll/")[:2] == (1, [2, 0, 0, 0])
+
+
 kernel.skip_unless_available()
-in_either_order(by_name, matching_link_to_a_file, matching_link_to_a_folder, link_to_a_matching_name)
+in_either_order(by_name, matching_link_to_a_file, matching_link_to_a_folder, link_to_a_matching_name,
+                link_that_matches_by_its_targets_name_alone, only_a_link_to_an_outside_folder)

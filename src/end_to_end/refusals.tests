@@ -21,6 +21,7 @@ test "a command that's refused prints no script" with scenarios {
     ("archive --team 1000", "archive"),
     ("comp/2027.csv --team 1000", "2027.csv"),
     ("comp --team 1000 --sensitive *.csv --sensitive *.xlsx", "xlsx"),
+    ("comp --team 62000 --team cmop", "cmop"),
   )
   with_files([("comp/2027.csv", "id,pay\n")], () => {
     result = run_command("{arguments} --script")
@@ -36,6 +37,10 @@ test "a --regroup or a --private that can't be right is refused" with scenarios 
     (
       "--regroup 62000 --private 61002:0 --script",
       "--private 61002:0 isn't true, as that group also has user root",
+    ),
+    (
+      "--regroup 62000 --private 61001:63000 --private 61002:63000",
+      "--private 61002:63000 isn't true, as that group also has user 61001",
     ),
   )
   files: List<(Str, [u8])> = [
@@ -54,6 +59,17 @@ test "a pattern that picks nothing is an error, and not an all-clear" with scena
       == CommandResult { exit_code: 2, stderr: "one-mistake: --sensitive payrol matches no file\n" }
     expect run_command("/srv --sensitive [a")
       == CommandResult { exit_code: 2, stderr: "one-mistake: --sensitive '[a' isn't a pattern\n" }
+  })
+}
+
+test "a pattern can't have a `!`, and its case matters" with scenarios {
+  (options, complaint) = each(
+    ("--sensitive *.csv --sensitive !draft.csv", "--sensitive '!draft.csv' isn't a pattern"),
+    ("--sensitive *.CSV", "--sensitive '*.CSV' matches no file"),
+  )
+  with_files([("comp/2027.csv", "id,pay\n"), ("comp/draft.csv", "id,pay\n")], () => {
+    expect run_command("comp {options}")
+      == CommandResult { exit_code: 2, stderr: "one-mistake: {complaint}\n" }
   })
 }
 

@@ -95,6 +95,37 @@ test "--limit cuts the lists and says so, and --all lists every file" with scena
   })
 }
 
+test "-n 0 leaves only the length of each list, and the whole plan" with scenarios {
+  expected = """
+    Files with fewer than two barriers:
+      ... and 2 more (--all lists them)
+
+    Folders whose opening would expose the most files:
+      ... and 1 more (--all lists them)
+
+    Plan that keeps the access of group 50:
+      chmod o-rwx /comp/1.csv  # 644 to 640
+      chmod o-rwx /comp/2.csv  # 644 to 640
+    That leaves 2 of 2 sensitive files behind two or more barriers.
+
+    """
+  with_files([root_mount, ("/comp/1.csv", ""), ("/comp/2.csv", "")], () => {
+    chmod("/comp", 0o750)
+    give_to_comp("/comp")
+    give_to_comp("/comp/1.csv")
+    give_to_comp("/comp/2.csv")
+    short = run_command("/comp --team 50 -n 0")
+    expect short.exit_code == 1 and short.stdout.ends_with(expected)
+    expect run_command("/comp --team 50 -n 0 --all").stdout.contains("""
+              1  /comp/1.csv  (only barrier: /comp)
+              1  /comp/2.csv  (only barrier: /comp)
+
+      Folders whose opening would expose the most files:
+              2  /comp  (mode 750)
+      """)
+  })
+}
+
 test "only a complete survey with no weak or unknown file exits with 0" with scenarios {
   with_tree(() => {
     chmod("/srv/hr/comp", 0o750)
