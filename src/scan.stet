@@ -10,7 +10,7 @@ import ./mounts
 import ./permissions { AclSearch, Grant }
 import ./quoting { quoted }
 import ./second_look { SecondLook, confirms_folder_above }
-import ./tree { Identity, Name, Tree, identity_of, stamp_of }
+import ./tree { Identity, Name, Tree, identity_of }
 
 // A part of the tree that couldn't be examined, or a symbolic link that leads out of it.
 pub data Gap { path: Text, reason: Reason }
@@ -59,7 +59,7 @@ data Level { folder: Size, pending: Set<Text> }
 
 // Only a plan that may regroup needs `seeks_acls`. Without it, no file in the tree is opened.
 pub fn scan(paths: [Path], seeks_acls: Bool = false) -> Scan {
-  claim if not seeks_acls { search_file never called }
+  claim if not seeks_acls { acl.search_file never called }
 
   // A symbolic link on the way isn't a route of its own, so go by where each folder really is.
   opened = paths.map(path => Top {
@@ -143,11 +143,8 @@ fn walk(
 
   if collector.has_entered(at) { return at }
 
-  grants = read_acl(folder.handle, found.group) catch reason { fail io.error(path, reason) }
-  acl_search: AclSearch = if survey.seeks_acls {
-    search_folder(folder.handle, grants)
-  } else {
-    :unknown
+  (grants, acl_search) = acl.of_folder(folder.handle, found, survey.seeks_acls) catch reason {
+    fail io.error(path, reason)
   }
 
   collector.enter(at, grants, acl_search)
@@ -259,7 +256,12 @@ fn visit(
       route.push(Level { folder: at, pending: names_in(entry) })
     }
     :file => {
-      acl_search: AclSearch = if survey.seeks_acls { search_file(entry, found) } else { :unknown }
+      acl_search: AclSearch = if survey.seeks_acls {
+        acl.search_file(entry, found)
+      } else {
+        :unknown
+      }
+
       collector.add_file(parent, name, found, acl_search)
     }
     // Following a symbolic link takes the same permissions as its target's own route, so it's only
@@ -333,50 +335,7 @@ fn real_path_of(path: Path) -> Text {
 // The folder is closed again before it's listed, so a level of the walk takes just one handle.
 fn folder_acls(entry: WalkEntry, found: Metadata, survey: Survey) -> (List<Grant>, AclSearch) {
   opened = file_trees.open_entry(entry) else fail file_trees.error_at(entry, :missing)
-  grants = read_acl(opened.handle, found.group) catch reason {
+  acl.of_folder(opened.handle, found, survey.seeks_acls) catch reason {
     fail file_trees.error_at(entry, reason)
-  }
-
-  acl_search: AclSearch = if survey.seeks_acls {
-    search_folder(opened.handle, grants)
-  } else {
-    :unknown
-  }
-
-  (grants, acl_search)
-}
-
-fn read_acl(folder: system.OpenFile, owning_group: Int) -> List<Grant> {
-  match FileInfo.get_attribute(folder, acl.attribute_name) {
-    :ok(stored) => acl.parse(stored, u32(owning_group)) else fail system.FsError.invalid
-    :failed(:missing | :unsupported) => []
-    :failed(reason) => fail reason
-  }
-}
-
-fn search_folder(folder: system.OpenFile, grants: [Grant]) -> AclSearch {
-  if grants.is_empty() { search(folder, acl.default_attribute_name) } else { :present }
-}
-
-// `found` is what the walk met. If the name now has something else, its ACL says nothing of that.
-fn search_file(entry: WalkEntry, found: Metadata) -> AclSearch {
-  // A file that others can't read is a barrier already, so no plan needs to know.
-  if (found.mode & 0o004) == 0 { return :unknown }
-
-  {
-    opened = file_trees.open_entry(entry) else fail file_trees.error_at(entry, :missing)
-    is_same = stamp_of(file_details.metadata_of(opened)) == stamp_of(found)
-    if is_same { search(opened.handle, acl.attribute_name) } else { :unknown }
-  } catch e {
-    if e.reason is :missing { fail e }
-    :unknown
-  }
-}
-
-fn search(item: system.OpenFile, attribute_name: Str) -> AclSearch {
-  match FileInfo.get_attribute(item, attribute_name) {
-    :ok(_) => :present
-    :failed(:missing | :unsupported) => :absent
-    :failed(_) => :unknown
   }
 }
