@@ -3,41 +3,15 @@ import file_details
 import file_trees { WalkAction, WalkEntry }
 import io
 import system
-import unix { FileInfo, Metadata }
+import unix { Metadata }
 import ./acl
 import ./collector { Collector }
+import ./gap { Gap }
 import ./mounts
 import ./permissions { AclSearch, Grant }
-import ./quoting { quoted }
+import ./scan/lookup { error_at, folder_at, follow, real_path_of }
 import ./second_look { SecondLook, confirms_folder_above }
-import ./tree { Identity, Name, Tree, identity_of }
-
-// A part of the tree that couldn't be examined, or a symbolic link that leads out of it.
-pub data Gap { path: Text, reason: Reason }
-
-// A target is a real, absolute path.
-pub type Reason =
-  | failed(system.FsError)
-  | too_long
-  | link_to_folder(target: Text)
-  | link_to_file(target: Text, link: Name)
-
-pub Reason is Shown {
-  fn text(self) -> Text {
-    match self {
-      :failed(error) => "{error}"
-      :too_long => "a name or a path is too long"
-      :link_to_folder(target) | :link_to_file(target, _) =>
-        "leads outside the tree, to {quoted(target)}"
-    }
-  }
-}
-
-// The regular file or the folder that a symbolic link finally leads to, and its real path.
-pub data Target { path: Text, identity: Identity, is_folder: Bool }
-
-// A symbolic link that leads into the tree. It's no route, but a pattern may match it.
-pub data Link { name: Name, target: Target }
+import ./tree { Link, Name, Tree }
 
 // `tops` has the positions of the folders that were asked for, in that order.
 pub data Scan {
@@ -107,9 +81,7 @@ fn changed_paths(tree: Tree, tops: [Top], survey: Survey) -> List<Text> {
     is_same = if folder.is_in_tree {
       look.confirms_folder(folder)
     } else {
-      confirms_folder_above(folder_at(system.any_path(tree.folder_path(at))), folder) catch _ {
-        false
-      }
+      confirms_folder_above(folder_at(tree.folder_path(at)), folder) catch _ { false }
     }
 
     if not is_same { paths.push(tree.folder_path(at)) }
@@ -136,7 +108,7 @@ fn walk(
   found = file_details.metadata_of(folder)
 
   // Each lookup so far went its own way, so make sure that they were all about this one folder.
-  if not folder_at(system.any_path(real_path)).is_same_file(found) { fail io.error(path, :changed) }
+  if not folder_at(real_path).is_same_file(found) { fail io.error(path, :changed) }
   at = collector.add_folder(parent, name else "", found) catch reason {
     fail io.error(path, reason)
   }
@@ -203,18 +175,13 @@ fn add_folders_above(edit collector: Collector, real_path: Str) -> Size? {
   var parent: Size? = none, so_far = ""
   for name in names[..names.size - 1] {
     so_far.add("{name}/")
-    path = system.any_path(so_far)
-    found = folder_at(path)
-    parent = collector.add_folder(parent, name, found) catch reason { fail io.error(path, reason) }
+    found = folder_at(so_far)
+    parent = collector.add_folder(parent, name, found) catch reason {
+      fail error_at(so_far, reason)
+    }
   }
 
   parent
-}
-
-fn folder_at(path: Path) -> Metadata {
-  found = file_details.metadata(path, follow: false) else fail io.error(path, :changed)
-  if found.kind is not :folder { fail io.error(path, :changed) }
-  found
 }
 
 fn path_of(entry: WalkEntry, top_path: Str) -> Text {
@@ -269,7 +236,7 @@ fn visit(
     :link => {
       path = path_of(entry, top_path)
       link = Name { folder: parent, text: name }
-      followed = follow(system.any_path(path), found) catch reason {
+      followed = follow(path, found) catch reason {
         gaps.push(Gap { path, reason })
         none
       }
@@ -288,48 +255,11 @@ fn visit(
   :enter
 }
 
-// Returns the target of the symbolic link at `path`, or fails with the reason that it can't be
-// told. `found` is what the walk met.
-fn follow(path: Path, found: Metadata) -> Target? {
-  FileInfo.forget_causes()
-  target = target_of(path) catch e {
-    // A loop and a long name are both `:invalid`, so only the system's own error tells them apart.
-    match FileInfo.take_cause(e.reason)?.name() {
-      some("ELOOP") => none
-      some("ENAMETOOLONG") => fail Reason.too_long
-      else => fail Reason.failed(e.reason)
-    }
-  }
-
-  // If a folder above has been moved, the answer was about some other link, or about none.
-  again = file_details.metadata(path, follow: false) catch e { fail Reason.failed(e.reason) }
-  if not (again?.is_same_file(found) else false) { fail Reason.failed(:changed) }
-  target
-}
-
-// Returns none unless the link finally leads to a regular file or a folder.
-fn target_of(path: Path) -> Target? {
-  found = try file_details.metadata(path, follow: true)
-  if found.kind is not (:file | :folder) { return none }
-  Target {
-    path: real_path_of(path),
-    identity: identity_of(found),
-    is_folder: found.kind is :folder,
-  }
-}
-
 // Whether this is one of the tops, or is below one.
 fn Survey.covers(self, real_path: Str) -> Bool {
   var part = real_path
   while not @top_paths.has(part) { part = part[..part.find_last('/') else return false] }
   true
-}
-
-fn real_path_of(path: Path) -> Text {
-  match Disk.real_path(path) {
-    :ok(text) => text
-    :failed(reason) => fail io.error(path, reason)
-  }
 }
 
 // The folder is closed again before it's listed, so a level of the walk takes just one handle.

@@ -1,8 +1,9 @@
 // Picks the sensitive files by patterns, which are written as in a .gitignore at each top.
 import glob { GitPattern }
+import ./gap { Gap }
 import ./quoting { quoted }
-import ./scan { Gap, Link, Scan }
-import ./tree { Identity, Tree }
+import ./scan { Scan }
+import ./tree { Identity, Link, Tree }
 
 pub type PatternError = malformed(Text) | unmatched(Text) | maybe_in_gap(Text, Gap)
 

@@ -48,6 +48,12 @@ pub data File {
   has_unseen_names: Bool = false,
 } where names.size > 0
 
+// The regular file or the folder that a symbolic link finally leads to, and its real path.
+pub data Target { path: Text, identity: Identity, is_folder: Bool }
+
+// A symbolic link that leads into the tree. It's no route, but a pattern may match it.
+pub data Link { name: Name, target: Target }
+
 // A folder always comes after its parent, so one pass in order can work down every route.
 pub data Tree { folders: List<Folder>, files: List<File> }
   where every at, folder in folders {
