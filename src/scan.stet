@@ -9,8 +9,9 @@ import ./collector { Collector }
 import ./gap { Gap }
 import ./mounts
 import ./permissions { AclSearch, Grant }
-import ./scan/lookup { error_at, folder_at, follow, real_path_of }
-import ./second_look { SecondLook, confirms_folder_above }
+import ./scan/lookup { error_at, folder_at, follow }
+import ./scan/second_look { changed_paths }
+import ./scan/tops { Top, Tops }
 import ./tree { Link, Name, Tree }
 
 // `tops` has the positions of the folders that were asked for, in that order.
@@ -22,11 +23,8 @@ pub data Scan {
   has_mount_list: Bool,
 }
 
-// A folder that was asked for. It stays open until the end, so that no other can take its place.
-data Top { path: Path, real_path: Text, folder: io.Folder }
-
-// What all the walks of one scan share. `top_paths` has each top's real path, with no final slash.
-data Survey { top_paths: Set<Text>, seeks_acls: Bool }
+// What all the walks of one scan share.
+data Survey { tops: read Tops, seeks_acls: Bool }
 
 // A folder that a walk is in. `pending` has the names in it that the walk hasn't dealt with yet.
 data Level { folder: Size, pending: Set<Text> }
@@ -35,18 +33,11 @@ data Level { folder: Size, pending: Set<Text> }
 pub fn scan(paths: [Path], seeks_acls: Bool = false) -> Scan {
   claim if not seeks_acls { acl.search_file never called }
 
-  // A symbolic link on the way isn't a route of its own, so go by where each folder really is.
-  opened = paths.map(path => Top {
-    path,
-    real_path: real_path_of(path),
-    folder: io.Folder.open_to_read(path),
-  })
-
-  top_paths = Set.of(opened.map(top => Text(top.real_path.trim_suffix("/"))))
-  survey = Survey { top_paths, seeks_acls }
+  opened = Tops.open(paths)
+  survey = Survey { tops: opened, seeks_acls }
   first_points = mounts.read_points()
   var collector = Collector(), gaps = List<Gap>(), links = List<Link>(), tops = List<Size>()
-  for top in opened {
+  for top in opened.in_order {
     tops.push(walk(edit collector, edit gaps, edit links, survey, top))
   }
 
@@ -60,38 +51,11 @@ pub fn scan(paths: [Path], seeks_acls: Bool = false) -> Scan {
 
   // A file may have gone from one top to another, so nothing is checked until all have been walked.
   listed = Set.of(gaps.map(gap => gap.path))
-  for path in changed_paths(tree, opened, survey) {
+  for path in changed_paths(tree, opened) {
     if not listed.has(path) { gaps.push(Gap { path, reason: :failed(:changed) }) }
   }
 
   Scan { tree, tops, gaps, links, has_mount_list: mounted is not none }
-}
-
-// Returns the paths of the folders and the files that a second look doesn't find as they were.
-fn changed_paths(tree: Tree, tops: [Top], survey: Survey) -> List<Text> {
-  var look = SecondLook(), walked = Set<Text>()
-  for top in tops {
-    if walked.has(top.real_path) { continue }
-    walked.add(top.real_path)
-    look.walk(top.folder, entry => survey.top_paths.has(path_of(entry, top.real_path)))
-  }
-
-  var paths = List<Text>()
-  for at, folder in tree.folders {
-    is_same = if folder.is_in_tree {
-      look.confirms_folder(folder)
-    } else {
-      confirms_folder_above(folder_at(tree.folder_path(at)), folder) catch _ { false }
-    }
-
-    if not is_same { paths.push(tree.folder_path(at)) }
-  }
-
-  for file in tree.files {
-    if not look.confirms_file(file) { paths.push(tree.name_path(file.names[0])) }
-  }
-
-  paths
 }
 
 // Adds the top and what's in it, apart from what an earlier walk entered. Returns its position.
@@ -126,20 +90,12 @@ fn walk(
   var route: List<Level> = [Level { folder: at, pending: Set.of(folder.list_names()) }]
   file_trees.walk_in(folder, entry => {
     if entry.event is :leaving(_) {
-      add_missing(edit gaps, route[entry.depth], path_of(entry, real_path))
+      add_missing(edit gaps, route[entry.depth], top.path_of(entry))
     }
 
     route.truncate(entry.depth)
-    action = visit(
-      edit collector,
-      edit gaps,
-      edit links,
-      edit route,
-      survey,
-      real_path,
-      entry,
-    ) catch e {
-      gaps.push(Gap { path: path_of(entry, real_path), reason: :failed(e.reason) })
+    action = visit(edit collector, edit gaps, edit links, edit route, survey, top, entry) catch e {
+      gaps.push(Gap { path: top.path_of(entry), reason: :failed(e.reason) })
       :skip
     }
 
@@ -184,10 +140,6 @@ fn add_folders_above(edit collector: Collector, real_path: Str) -> Size? {
   parent
 }
 
-fn path_of(entry: WalkEntry, top_path: Str) -> Text {
-  "{top_path.trim_suffix("/")}/{system.decode_file_name(entry.relative_path)}"
-}
-
 // `route` holds the folders that the walk is in, from the top down.
 fn visit(
   edit collector: Collector,
@@ -195,7 +147,7 @@ fn visit(
   edit links: List<Link>,
   edit route: List<Level>,
   survey: Survey,
-  top_path: Str,
+  top: Top,
   entry: WalkEntry,
 ) -> WalkAction {
   listed_kind = match entry.event {
@@ -234,7 +186,7 @@ fn visit(
     // Following a symbolic link takes the same permissions as its target's own route, so it's only
     // a gap if that route isn't surveyed.
     :link => {
-      path = path_of(entry, top_path)
+      path = top.path_of(entry)
       link = Name { folder: parent, text: name }
       followed = follow(path, found) catch reason {
         gaps.push(Gap { path, reason })
@@ -242,7 +194,7 @@ fn visit(
       }
 
       match followed {
-        some(target) if survey.covers(target.path) => links.push(Link { name: link, target })
+        some(target) if survey.tops.cover(target.path) => links.push(Link { name: link, target })
         some(target) if target.is_folder =>
           gaps.push(Gap { path, reason: :link_to_folder(target.path) })
         some(target) => gaps.push(Gap { path, reason: :link_to_file(target.path, link) })
@@ -253,13 +205,6 @@ fn visit(
   }
 
   :enter
-}
-
-// Whether this is one of the tops, or is below one.
-fn Survey.covers(self, real_path: Str) -> Bool {
-  var part = real_path
-  while not @top_paths.has(part) { part = part[..part.find_last('/') else return false] }
-  true
 }
 
 // The folder is closed again before it's listed, so a level of the walk takes just one handle.
