@@ -1,5 +1,8 @@
+import file_details
+import io
 import system { FakeDisk }
 import unix { Entry, FileControl, FileInfo }
+import ./permissions { AclSearch, Grant }
 
 const root_mount = "1 1 8:1 / / rw - ext4 /dev/sda1 rw\n"
 
