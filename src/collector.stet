@@ -2,7 +2,7 @@
 import system
 import unix { Metadata }
 import ./permissions { AclSearch, Grant, Permissions }
-import ./tree { File, Folder, Identity, Name, Stamp, Tree, identity_of, stamp_of }
+import ./tree { File, Folder, Identity, Name, Stamp, Tree, identity_of, permissions_of, stamp_of }
 
 // Where a folder is. Only the root has no parent.
 data Place { parent: Size?, name: Text }
@@ -35,7 +35,7 @@ spec fn are_joined(files: [File], sightings: [Sighting]) -> Bool {
       any seen in sightings {
         seen.file == at
           and seen.permissions == file.permissions
-          and seen.identity == Identity { device: file.stamp.device, inode: file.stamp.inode }
+          and seen.identity == file.stamp.identity
           and seen.version == Version { links: file.links, changed: file.stamp.changed }
       }
     }
@@ -76,10 +76,6 @@ pub type Collector {
 
 pub fn Collector.new() -> Collector { Collector {} }
 
-fn permissions_of(found: Metadata, acl_search: AclSearch) -> Permissions {
-  Permissions { mode: u16(found.mode), user: u32(found.user), group: u32(found.group), acl_search }
-}
-
 // Returns the folder's position, for adding what's in it. It's above the tree until it's entered.
 // One that was added before stays as it was first seen, and another in its place is a failure.
 pub fn Collector.add_folder(edit self, parent: Size?, name: Str, found: Metadata) -> Size {
@@ -103,13 +99,12 @@ pub fn Collector.add_folder(edit self, parent: Size?, name: Str, found: Metadata
       and @folders[result].permissions.user == found.user
       and @folders[result].permissions.group == found.group
       and not @folders[result].is_in_tree
-      and @folders[result].stamp
-        == Stamp { device: found.device, inode: found.inode, changed: found.changed }
+      and @folders[result].stamp == Stamp { identity, changed: found.changed }
   }
 
   at = @folder_positions.get_or_insert(Place { parent, name }, @folders.size)
   if at == @folders.size {
-    permissions = permissions_of(found, :unknown)
+    permissions = permissions_of(found)
     @folders.push(Folder { name, parent, permissions, stamp: stamp_of(found), is_in_tree: false })
     @folder_ids.push(identity_of(found))
   }

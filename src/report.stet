@@ -9,7 +9,7 @@ import ./risks
 import ./scan { Scan }
 import ./team { Member }
 import ./tightening { Tightening }
-import ./tree { File, Folder, Name, Stamp, Tree }
+import ./tree { File, Folder, Identity, Name, Stamp, Tree }
 
 // How much of each list to show. Only `:all` lists the files that have enough barriers.
 pub type Detail = first(Size) | all
@@ -111,7 +111,8 @@ fn plain_command(change: Change) -> Text {
 // The device and the inode are unsigned, as stat(1) prints them.
 fn checked_command(change: Change) -> Text {
   Change { path, stamp, now, .. } = change
-  identity = "{u64.wrap(stamp.device)}:{u64.wrap(stamp.inode)} {stamp.changed}"
+  Identity { device, inode } = stamp.identity
+  identity = "{u64.wrap(device)}:{u64.wrap(inode)} {stamp.changed}"
   if change.kind is :regroup(_) {
     "checked_regroup {quoted(path)}  {change.summary()}  {now.user} {identity}"
   } else {

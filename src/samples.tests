@@ -2,9 +2,12 @@
 import system
 import ./permissions { AclSearch, Grant, Holder, Mode, Permissions }
 import ./team { Member }
-import ./tree { File, Folder, Name, Stamp, Tree }
+import ./tree { File, Folder, Identity, Name, Stamp, Tree }
 
-const stamp = Stamp { device: 1, inode: 1, changed: system.FileTime.from_seconds(0) }
+const stamp = Stamp {
+  identity: Identity { device: 1, inode: 1 },
+  changed: system.FileTime.from_seconds(0),
+}
 
 // The team's group. It's one of the few `Id`s, so that generated items are often in it.
 pub const comp: u32 = 1

@@ -203,10 +203,10 @@ fn matches_of(found: Scan, pattern: GitPattern) -> Matches {
     })
   }))
 
-  is_reached = tree.folders.map(folder => reached.has(folder.stamp.identity()))
+  is_reached = tree.folders.map(folder => reached.has(folder.stamp.identity))
   var matches = Matches {}
   for at, file in tree.files {
-    if reached.has(file.stamp.identity()) or file.names.any(name => {
+    if reached.has(file.stamp.identity) or file.names.any(name => {
       is_reached[name.folder] or places[name.folder].any(place => place.matches(pattern, name.text))
     }) {
       matches.files.push(at)
@@ -232,7 +232,7 @@ fn reached_by(found: Scan, links: [Link]) -> Set<Identity> {
   var reached = Set<Identity>()
   if links.is_empty() { return reached }
 
-  ids = found.tree.folders.map(folder => folder.stamp.identity())
+  ids = found.tree.folders.map(folder => folder.stamp.identity)
   var next_from = Map<Identity, List<Identity>>()
   for at, folder in found.tree.folders {
     if folder.parent is some(parent) { next_from.get_or_insert(ids[parent], []).push(ids[at]) }

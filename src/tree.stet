@@ -2,7 +2,7 @@
 // of its names.
 import system
 import unix { Metadata }
-import ./permissions { Permissions }
+import ./permissions { AclSearch, Permissions }
 
 pub data Identity { device: Int, inode: Int }
 
@@ -12,13 +12,16 @@ pub fn identity_of(found: Metadata) -> Identity {
 
 // Which item was seen, and when it had last changed. A chmod gives an item a new stamp, and so does
 // adding, removing or renaming anything in a folder.
-pub data Stamp { device: Int, inode: Int, changed: system.FileTime }
+pub data Stamp { identity: Identity, changed: system.FileTime }
 
 pub fn stamp_of(found: Metadata) -> Stamp {
-  Stamp { device: found.device, inode: found.inode, changed: found.changed }
+  Stamp { identity: identity_of(found), changed: found.changed }
 }
 
-pub fn Stamp.identity(self) -> Identity { Identity { device: @device, inode: @inode } }
+// The metadata says nothing of an ACL, so the result has no entries for one.
+pub fn permissions_of(found: Metadata, acl_search: AclSearch = :unknown) -> Permissions {
+  Permissions { mode: u16(found.mode), user: u32(found.user), group: u32(found.group), acl_search }
+}
 
 // `parent` is a position in the tree's folders. Only the root of the file system has none.
 //

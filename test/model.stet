@@ -6,7 +6,7 @@ import json { Json }
 import system
 import /src/linux { Person, allows, digit_has, enters, file_allows }
 import /src/permissions { Grant, Holder, Mode, Permissions, Right }
-import /src/tree { Folder, Stamp }
+import /src/tree { Folder, Identity, Stamp }
 
 const kernel_py: [u8] = embed "kernel.py"
 const helpers_py: [u8] = embed "helpers.py"
@@ -80,7 +80,11 @@ fn model_enters(folders: [Folder], at: Size, person: Person) -> Bool {
 
 fn agrees(case: Case) -> Bool {
   person = Person { user: case.person.user, groups: case.person.groups }
-  stamp = Stamp { device: 1, inode: 1, changed: system.FileTime.from_seconds(0) }
+  stamp = Stamp {
+    identity: Identity { device: 1, inode: 1 },
+    changed: system.FileTime.from_seconds(0),
+  }
+
   folders = case.folders.map(entry => {
     Folder { name: "", parent: entry.parent, permissions: permissions_of(entry.permissions), stamp }
   })

@@ -2,9 +2,10 @@
 // moment between the two looks when the whole tree was as the survey shows it.
 import file_details
 import file_trees
+import system
 import unix { Metadata }
 import ../permissions { Permissions }
-import ../tree { File, Folder, Identity, Stamp, Tree, identity_of, stamp_of }
+import ../tree { File, Folder, Identity, Tree, identity_of, permissions_of }
 import ./lookup { folder_at }
 import ./tops { Top, Tops }
 
@@ -35,26 +36,23 @@ pub fn changed_paths(tree: Tree, tops: Tops) -> List<Text> {
   paths
 }
 
-data Look { stamp: Stamp, mode: u16, user: u32, group: u32, links: Int }
+data Look { permissions: Permissions, changed: system.FileTime, links: Int }
 
-fn look_of(found: Metadata) -> Look {
-  Look {
-    stamp: stamp_of(found),
-    mode: u16(found.mode),
-    user: u32(found.user),
-    group: u32(found.group),
-    links: found.links,
-  }
-}
-
-fn Look.has(self, permissions: Permissions) -> Bool {
-  @mode == permissions.mode and @user == permissions.user and @group == permissions.group
+// ACLs aren't read a second time, so they aren't compared.
+fn has_same_mode_and_owners(now: Permissions, first: Permissions) -> Bool {
+  now.mode == first.mode and now.user == first.user and now.group == first.group
 }
 
 // An item that couldn't be examined again has no entry, and so counts as changed.
 type SecondLook { latest: Map<Identity, Look> = Map() }
 
-fn SecondLook.add(edit self, found: Metadata) { @latest[identity_of(found)] = look_of(found) }
+fn SecondLook.add(edit self, found: Metadata) {
+  @latest[identity_of(found)] = Look {
+    permissions: permissions_of(found),
+    changed: found.changed,
+    links: found.links,
+  }
+}
 
 // Looks at `top` and what's below it, apart from the other tops, which have their own walks.
 fn SecondLook.walk(edit self, top: Top, tops: Tops) {
@@ -76,18 +74,20 @@ fn SecondLook.walk(edit self, top: Top, tops: Tops) {
 
 // Writing to a file gives it a new stamp, so that isn't compared.
 fn SecondLook.confirms_file(self, file: File) -> Bool {
-  look = @latest.get(file.stamp.identity()) else return false
-  look.has(file.permissions) and look.links == file.links
+  look = @latest.get(file.stamp.identity) else return false
+  has_same_mode_and_owners(look.permissions, file.permissions) and look.links == file.links
 }
 
 // A file that was moved may have slipped past the walks, but its folder's stamp shows the move.
 fn SecondLook.confirms_folder(self, folder: Folder) -> Bool {
-  look = @latest.get(folder.stamp.identity()) else return false
-  look.has(folder.permissions) and look.stamp == folder.stamp
+  look = @latest.get(folder.stamp.identity) else return false
+  has_same_mode_and_owners(look.permissions, folder.permissions)
+    and look.changed == folder.stamp.changed
 }
 
 // What else is in a folder above the tree doesn't matter, so its change time isn't compared.
 fn confirms_folder_above(path: Str, folder: Folder) -> Bool {
   found = folder_at(path) catch _ { return false }
-  look_of(found).has(folder.permissions) and identity_of(found) == folder.stamp.identity()
+  has_same_mode_and_owners(permissions_of(found), folder.permissions)
+    and identity_of(found) == folder.stamp.identity
 }
