@@ -1,25 +1,22 @@
 // What a survey lists under "Not surveyed".
 import system
 import ./quoting { quoted }
-import ./tree { Name }
+import ./tree { Link }
 
 // A part of the tree that couldn't be examined, or a symbolic link that leads out of it.
 pub data Gap { path: Text, reason: Reason }
 
-// A target is a real, absolute path.
-pub type Reason =
-  | failed(system.FsError)
-  | too_long
-  | link_to_folder(target: Text)
-  | link_to_file(target: Text, link: Name)
+// `link` is a position in the scan's links.
+pub type Reason = failed(system.FsError) | too_long | leads_out(link: Size)
 
-pub Reason is Shown {
-  fn text(self) -> Text {
-    match self {
-      :failed(error) => "{error}"
-      :too_long => "a name or a path is too long"
-      :link_to_folder(target) | :link_to_file(target, _) =>
-        "leads outside the tree, to {quoted(target)}"
-    }
+pub fn Gap.explanation(self, links: [Link]) -> Text {
+  match @reason {
+    :failed(error) => "{error}"
+    :too_long => "a name or a path is too long"
+    :leads_out(link) => "leads outside the tree, to {quoted(links[link].target.path)}"
   }
+}
+
+pub spec fn is_link_to_file(gap: Gap, links: [Link]) -> Bool {
+  gap.reason is :leads_out(at) and links.get(at) is some(link) and not link.target.is_folder
 }

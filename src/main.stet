@@ -2,6 +2,7 @@ import cli
 import io
 import system
 import ./accounts
+import ./gap { is_link_to_file }
 import ./plan { has_second_barrier }
 import ./protection { Protection, protections }
 import ./quoting { quoted }
@@ -86,7 +87,7 @@ fn run(options: Options) -> Outcome {
   claim if succeeds and result is not :incomplete {
     any scan(_, _) returned seen {
       every gap in seen.gaps {
-        gap.reason is :link_to_file(_, _) and options.sensitive.size > 0
+        is_link_to_file(gap, seen.links) and options.sensitive.size > 0
       }
     }
   }

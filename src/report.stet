@@ -224,7 +224,12 @@ fn section<T>(title: Str, items: [T], detail: Detail, lines: fn(T) -> Text) -> T
 
 fn gap_list(found: Scan, detail: Detail) -> Text {
   title = "Not surveyed, so files may be missing from this report"
-  section(title, found.gaps, detail, gap => "  {quoted(gap.path)}: {gap.reason}\n")
+  section(
+    title,
+    found.gaps,
+    detail,
+    gap => "  {quoted(gap.path)}: {gap.explanation(found.links)}\n",
+  )
 }
 
 fn risk_list(found: Scan, detail: Detail) -> Text {

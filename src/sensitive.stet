@@ -1,20 +1,23 @@
 // Picks the sensitive files by patterns, which are written as in a .gitignore at each top.
 import glob { GitPattern }
-import ./gap { Gap }
+import ./gap { Gap, is_link_to_file }
 import ./quoting { quoted }
 import ./scan { Scan }
 import ./tree { Identity, Link, Tree }
 
-pub type PatternError = malformed(Text) | unmatched(Text) | maybe_in_gap(Text, Gap)
+pub type PatternError =
+  | malformed(Text)
+  | unmatched(Text)
+  | maybe_in_gap(pattern: Text, path: Text, explanation: Text)
 
 pub PatternError is Shown {
   fn text(self) -> Text {
     match self {
       :malformed(pattern) => "--sensitive {quoted(pattern)} isn't a pattern"
       :unmatched(pattern) => "--sensitive {quoted(pattern)} matches no file"
-      :maybe_in_gap(pattern, gap) =>
+      :maybe_in_gap(pattern, path, explanation) =>
         "--sensitive {quoted(pattern)} matches no file that was found, "
-          + "but {quoted(gap.path)} wasn't surveyed: {gap.reason}"
+          + "but {quoted(path)} wasn't surveyed: {explanation}"
     }
   }
 }
@@ -28,10 +31,11 @@ spec fn is_picked(found: Scan, patterns: [Text], file: Int) -> Bool {
 
 // Only a link to a file is ever left out. Any other gap may hide a file of any name.
 spec fn is_listed(found: Scan, patterns: [Text], gap: Int) -> Bool {
-  found.gaps.get(gap)?.reason is not some(:link_to_file(_, _)) or any text in patterns {
-    GitPattern.parse(text) is some(pattern)
-      and any at in matches_of(found, pattern).gaps { at == gap }
-  }
+  not (found.gaps.get(gap) is some(each) and is_link_to_file(each, found.links))
+    or any text in patterns {
+      GitPattern.parse(text) is some(pattern)
+        and any at in matches_of(found, pattern).gaps { at == gap }
+    }
 }
 
 // Keeps each file that has a matching name or that a matching link leads to, with all its names,
@@ -53,7 +57,7 @@ pub fn keep_sensitive(take found: Scan, patterns: [Text]) -> Scan {
 
   // A pattern is only said to match no file if every name in the tree was seen.
   claim if fails PatternError.unmatched(_) {
-    every gap in (old found).gaps { gap.reason is :link_to_file(_, _) }
+    every gap in (old found).gaps { is_link_to_file(gap, (old found).links) }
   }
 
   // It keeps just the files that some pattern picks, each once and unchanged.
@@ -113,17 +117,18 @@ fn picks_of(found: Scan, patterns: [Text]) -> Picks {
   }
 
   claim if fails PatternError.unmatched(_) {
-    every gap in found.gaps { gap.reason is :link_to_file(_, _) }
+    every gap in found.gaps { is_link_to_file(gap, found.links) }
   }
 
   var files = List.filled(found.tree.files.size, false)
-  var gaps = found.gaps.map(may_hide_names)
+  var gaps = found.gaps.map(gap => may_hide_names(gap, found.links))
   for text in patterns {
     pattern = GitPattern.parse(text) else fail PatternError.malformed(text)
     matches = matches_of(found, pattern)
     if matches.files.is_empty() and matches.gaps.is_empty() {
-      gap = found.gaps.first_where(may_hide_names) else fail PatternError.unmatched(text)
-      fail PatternError.maybe_in_gap(text, gap)
+      gap = found.gaps.first_where(gap => may_hide_names(gap, found.links))
+        else fail PatternError.unmatched(text)
+      fail PatternError.maybe_in_gap(text, gap.path, gap.explanation(found.links))
     }
 
     mark(edit files, matches.files)
@@ -133,7 +138,12 @@ fn picks_of(found: Scan, patterns: [Text]) -> Picks {
   Picks { files, gaps }
 }
 
-fn may_hide_names(gap: Gap) -> Bool { gap.reason is not :link_to_file(_, _) }
+fn may_hide_names(gap: Gap, links: [Link]) -> Bool {
+  claim result == not is_link_to_file(gap, links)
+
+  :leads_out(link) = gap.reason else return true
+  links[link].target.is_folder
+}
 
 fn mark(edit flags: [Bool], positions: [Size]) {
   claim every at, flag in flags {
@@ -157,17 +167,14 @@ fn Place.matches(self, pattern: GitPattern, name: Str, is_folder: Bool = false) 
 
 // A link to a file also matches by that file's name, from any top that the file is outside. Another
 // top may have the file, but the link still matches, or adding that top would hide the file.
-fn Place.matches_link_to_file(
-  self,
-  pattern: GitPattern,
-  name: Str,
-  target: Str,
-  tree: Tree,
-) -> Bool {
-  (_, target_name) = target.cut_last('/')
-  @matches(pattern, name)
-    or (@matches(pattern, target_name else target)
-      and not target.starts_with("{tree.folder_path(@top).trim_suffix("/")}/"))
+fn Place.matches_link(self, pattern: GitPattern, link: Link, tree: Tree) -> Bool {
+  Link { name, target, .. } = link
+  if @matches(pattern, name.text, target.is_folder) { return true }
+  if target.is_folder { return false }
+
+  (_, target_name) = target.path.cut_last('/')
+  @matches(pattern, target_name else target.path)
+    and not target.path.starts_with("{tree.folder_path(@top).trim_suffix("/")}/")
 }
 
 // Returns, for each folder, its place below each top that it's in. One top may be inside another.
@@ -194,15 +201,11 @@ data Matches { files: List<Size> = [], gaps: List<Size> = [] }
 fn matches_of(found: Scan, pattern: GitPattern) -> Matches {
   tree = found.tree
   places = places_of(found, pattern)
-  reached = reached_by(found, found.links.filter(link => {
-    Link { name, target } = link
-    places[name.folder].any(place => if target.is_folder {
-      place.matches(pattern, name.text, is_folder: true)
-    } else {
-      place.matches_link_to_file(pattern, name.text, target.path, tree)
-    })
-  }))
+  is_named = found.links.map(link => {
+    places[link.name.folder].any(place => place.matches_link(pattern, link, tree))
+  })
 
+  reached = reached_by(found, is_named)
   is_reached = tree.folders.map(folder => reached.has(folder.stamp.identity))
   var matches = Matches {}
   for at, file in tree.files {
@@ -214,23 +217,23 @@ fn matches_of(found: Scan, pattern: GitPattern) -> Matches {
   }
 
   for at, gap in found.gaps {
-    :link_to_file(target, link) = gap.reason else continue
-    if is_reached[link.folder]
-        or places[link.folder].any(
-          place => place.matches_link_to_file(pattern, link.text, target, tree)
-        ) {
-      matches.gaps.push(at)
-    }
+    :leads_out(link) = gap.reason else continue
+    if may_hide_names(gap, found.links) { continue }
+    if is_named[link] or is_reached[found.links[link].name.folder] { matches.gaps.push(at) }
   }
 
   matches
 }
 
-// Returns the targets of these links, the folders below those, the targets of the links in all of
-// those folders, and so on.
-fn reached_by(found: Scan, links: [Link]) -> Set<Identity> {
-  var reached = Set<Identity>()
-  if links.is_empty() { return reached }
+// Returns the targets of the links that the pattern names, the folders below those, the targets of
+// the links in all of those folders, and so on. A link that leads out of the tree reaches nothing.
+fn reached_by(found: Scan, is_named: [Bool]) -> Set<Identity> {
+  var reached = Set<Identity>(), waiting = List<Identity>()
+  for at, link in found.links {
+    if is_named[at] and not link.leads_out { waiting.push(link.target.identity) }
+  }
+
+  if waiting.is_empty() { return reached }
 
   ids = found.tree.folders.map(folder => folder.stamp.identity)
   var next_from = Map<Identity, List<Identity>>()
@@ -239,10 +242,10 @@ fn reached_by(found: Scan, links: [Link]) -> Set<Identity> {
   }
 
   for link in found.links {
+    if link.leads_out { continue }
     next_from.get_or_insert(ids[link.name.folder], []).push(link.target.identity)
   }
 
-  var waiting = links.map(link => link.target.identity)
   while waiting.pop() is some(item) {
     reached.add(item)
 

@@ -54,8 +54,9 @@ pub data File {
 // The regular file or the folder that a symbolic link finally leads to, and its real path.
 pub data Target { path: Text, identity: Identity, is_folder: Bool }
 
-// A symbolic link that leads into the tree. It's no route, but a pattern may match it.
-pub data Link { name: Name, target: Target }
+// A symbolic link in the tree. It's no route, but a pattern may match it. It leads out if its
+// target's path isn't in the tree, even if the target has another name that is.
+pub data Link { name: Name, target: Target, leads_out: Bool }
 
 // A folder always comes after its parent, so one pass in order can work down every route.
 pub data Tree { folders: List<Folder>, files: List<File> }

@@ -160,11 +160,8 @@ fn Walker.add_link(edit self, take name: Name, take path: Text, found: Metadata)
     return
   }
 
-  match take followed {
-    some(target) if @tops.cover(target.path) => @links.push(Link { name, target })
-    some(target) if target.is_folder =>
-      @gaps.push(Gap { path, reason: :link_to_folder(target.path) })
-    some(target) => @gaps.push(Gap { path, reason: :link_to_file(target.path, name) })
-    none => {}
-  }
+  target = take followed else return
+  leads_out = not @tops.cover(target.path)
+  if leads_out { @gaps.push(Gap { path, reason: :leads_out(@links.size) }) }
+  @links.push(Link { name, target, leads_out })
 }
