@@ -153,21 +153,26 @@ fn mark(edit flags: [Bool], positions: [Size]) {
   for position in positions { flags[position] = true }
 }
 
-// `prefix` is a folder's path from the top at that position, with a slash after each name.
-data Place { top: Size, prefix: Text = "", is_matched: Bool = false }
+// A folder's path from the top at that position. `prefix` has a slash after each name, and
+// `is_matched` says that the pattern matches a folder on the way, and so all that's below it.
+data PathFromTop { top: Size, prefix: Text = "", is_matched: Bool = false }
 
-fn Place.subfolder(self, pattern: GitPattern, name: Str) -> Place {
+fn PathFromTop.subfolder(self, pattern: GitPattern, name: Str) -> PathFromTop {
   path = @prefix + name
-  Place { top: @top, prefix: "{path}/", is_matched: @is_matched or pattern.matches(path, true) }
+  PathFromTop {
+    top: @top,
+    prefix: "{path}/",
+    is_matched: @is_matched or pattern.matches(path, true),
+  }
 }
 
-fn Place.matches(self, pattern: GitPattern, name: Str, is_folder: Bool = false) -> Bool {
+fn PathFromTop.matches(self, pattern: GitPattern, name: Str, is_folder: Bool = false) -> Bool {
   @is_matched or pattern.matches(@prefix + name, is_folder)
 }
 
 // A link to a file also matches by that file's name, from any top that the file is outside. Another
 // top may have the file, but the link still matches, or adding that top would hide the file.
-fn Place.matches_link(self, pattern: GitPattern, link: Link, tree: Tree) -> Bool {
+fn PathFromTop.matches_link(self, pattern: GitPattern, link: Link, tree: Tree) -> Bool {
   Link { name, target, .. } = link
   if @matches(pattern, name.text, target.is_folder) { return true }
   if target.is_folder { return false }
@@ -177,22 +182,22 @@ fn Place.matches_link(self, pattern: GitPattern, link: Link, tree: Tree) -> Bool
     and not target.path.starts_with("{tree.folder_path(@top).trim_suffix("/")}/")
 }
 
-// Returns, for each folder, its place below each top that it's in. One top may be inside another.
-fn places_of(found: Scan, pattern: GitPattern) -> List<List<Place>> {
+// Returns, for each folder, its path from each top that it's in. One top may be inside another.
+fn paths_from_tops(found: Scan, pattern: GitPattern) -> List<List<PathFromTop>> {
   tops = Set.of(found.tops)
-  var places = List<List<Place>>()
+  var paths = List<List<PathFromTop>>()
   for at, folder in found.tree.folders {
-    var own: List<Place> = if folder.parent is some(parent) {
-      places[parent].map(above => above.subfolder(pattern, folder.name))
+    var own: List<PathFromTop> = if folder.parent is some(parent) {
+      paths[parent].map(above => above.subfolder(pattern, folder.name))
     } else {
       []
     }
 
-    if tops.has(at) { own.push(Place { top: at }) }
-    places.push(own)
+    if tops.has(at) { own.push(PathFromTop { top: at }) }
+    paths.push(own)
   }
 
-  places
+  paths
 }
 
 // The positions of the files that a pattern matches, and of the gaps that are links to files.
@@ -200,9 +205,9 @@ data Matches { files: List<Size> = [], gaps: List<Size> = [] }
 
 fn matches_of(found: Scan, pattern: GitPattern) -> Matches {
   tree = found.tree
-  places = places_of(found, pattern)
+  paths = paths_from_tops(found, pattern)
   is_named = found.links.map(link => {
-    places[link.name.folder].any(place => place.matches_link(pattern, link, tree))
+    paths[link.name.folder].any(path => path.matches_link(pattern, link, tree))
   })
 
   reached = reached_by(found, is_named)
@@ -210,7 +215,7 @@ fn matches_of(found: Scan, pattern: GitPattern) -> Matches {
   var matches = Matches {}
   for at, file in tree.files {
     if reached.has(file.stamp.identity) or file.names.any(name => {
-      is_reached[name.folder] or places[name.folder].any(place => place.matches(pattern, name.text))
+      is_reached[name.folder] or paths[name.folder].any(path => path.matches(pattern, name.text))
     }) {
       matches.files.push(at)
     }
