@@ -9,6 +9,7 @@ import ./quoting { quoted }
 import ./regrouping { Regrouping }
 import ./report
 import ./scan { Scan, scan }
+import ./script { script }
 import ./sensitive { keep_sensitive }
 import ./team { Member }
 
@@ -68,7 +69,7 @@ fn output(
   }
 
   proposed = plan.propose(found.tree, team, regrouping)
-  if options.script { return report.script(found, proposed, options.team_name()) }
+  if options.script { return script(found, proposed, options.team_name()) }
   text = report.survey(found, counts, detail)
     + report.proposal(found, proposed, options.team_name(), regrouping is not none, detail)
   if regrouping is some(given) {

@@ -59,6 +59,8 @@ pub fn Permissions.closed_file(self) -> Permissions {
   if (@mode & 0o111) == 0o001 { Permissions { ..self, mode: @mode & 0o7771 } } else { @closed() }
 }
 
+pub fn Permissions.octal(self) -> Text { @mode.to_radix(8, 3) }
+
 pub fn Permissions.group_bits(self) -> u16 { @mode / 8 % 8 }
 
 pub fn Permissions.others_bits(self) -> u16 { @mode % 8 }

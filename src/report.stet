@@ -1,6 +1,6 @@
 // Words a survey for a person to read.
+import ./commands { commands, plain_command }
 import ./left_open { left_open }
-import ./permissions { Permissions }
 import ./plan { Plan }
 import ./protection { Protection, folder_barriers, wanted_barriers }
 import ./quoting { quoted }
@@ -8,8 +8,7 @@ import ./regrouping { Obstacle, Regrouping }
 import ./risks
 import ./scan { Scan }
 import ./team { Member }
-import ./tightening { Tightening }
-import ./tree { File, Folder, Identity, Name, Stamp, Tree }
+import ./tree { File, Name, Tree }
 
 // How much of each list to show. Only `:all` lists the files that have enough barriers.
 pub type Detail = first(Size) | all
@@ -22,7 +21,7 @@ pub fn survey(found: Scan, protections: [Protection], detail: Detail) -> Text {
     + risk_list(found, detail)
 }
 
-const no_mount_list = "the list of mounts in /proc/self/mountinfo couldn't be read"
+pub const no_mount_list = "the list of mounts in /proc/self/mountinfo couldn't be read"
 
 pub const no_team_hint = "\nFor a plan of tighter modes, name the team with --team or --member.\n"
 
@@ -41,86 +40,7 @@ pub fn proposal(
   out + "{outlook(plan)}\n" + leftover_list(found, plan, may_regroup, detail)
 }
 
-const checked_chmod: Str = embed "checked_chmod.bash"
-const checked_regroup: Str = embed "checked_regroup.bash"
-
-// A bash script that carries out the plan. Each change is safe alone, so it goes on after one
-// that's skipped or fails.
-pub fn script(found: Scan, plan: Plan, team_name: Str) -> Text {
-  var lines: List<Text> = [
-    "#!/bin/bash",
-    "# Plan for {top_paths(found)} that keeps the access of {team_name}.",
-    "# {outlook(plan)}",
-  ]
-  if not found.gaps.is_empty() { lines.push("# Part of the tree wasn't surveyed.") }
-  if not found.has_mount_list { lines.push("# Every file is unknown, as {no_mount_list}.") }
-
-  // The block holds the rest as text. If it held commands, bash would overflow its stack on a long
-  // plan, and exit with 0 after some cuts in the middle of a `[[`.
-  lines.push("# bash reads all of this block first, so none of it runs if it's cut short.")
-  lines.push("\{ source /dev/stdin << 'END'")
-  lines.push(checked_chmod)
-  if plan.changes.has_regrouping() { lines.push(checked_regroup) }
-  lines.append(commands(found.tree, plan, checked_command))
-  lines.push("exit $status\nEND\n}\n")
-  lines.join("\n")
-}
-
-// One change of a plan. The path is absolute, so no command can take it for an option.
-data Change { path: Text, stamp: Stamp, kind: Tightening, now: Permissions, after: Permissions }
-
-fn commands(tree: Tree, plan: Plan, command: fn(Change) -> Text) -> List<Text> {
-  folders = plan.changes.folders.map((at, kind) => {
-    Folder { stamp, permissions, .. } = tree.folders[at]
-    after = plan.after.folders[at].permissions
-    command(Change { path: tree.folder_path(at), stamp, kind, now: permissions, after })
-  })
-
-  files = plan.changes.files.map((at, kind) => {
-    File { names, stamp, permissions, .. } = tree.files[at]
-    after = plan.after.files[at].permissions
-    command(Change { path: tree.name_path(names[0]), stamp, kind, now: permissions, after })
-  })
-
-  folders + files
-}
-
-fn Change.arguments(self) -> Text {
-  "o-{if @after.gives_others(:execute) { "rw" } else { "rwx" }} {quoted(@path)}"
-}
-
-fn Change.summary(self) -> Text {
-  modes = "{octal(@now)} to {octal(@after)}"
-  if @kind is :regroup(group) { "{modes}, group {@now.group} to {group}" } else { modes }
-}
-
-// The group only changes while its bits are those of others, and the item is only closed after
-// that. With a plus sign, chgrp can't take the number for a name.
-fn plain_command(change: Change) -> Text {
-  path = quoted(change.path)
-  var steps = List<Text>()
-  if change.kind is :regroup(group) {
-    if change.now.group_bits() != change.now.others_bits() { steps.push("chmod g=o {path}") }
-    steps.push("chgrp +{group} {path}")
-  }
-
-  steps.push("chmod {change.arguments()}")
-  "{steps.join(" && ")}  # {change.summary()}"
-}
-
-// The device and the inode are unsigned, as stat(1) prints them.
-fn checked_command(change: Change) -> Text {
-  Change { path, stamp, now, .. } = change
-  Identity { device, inode } = stamp.identity
-  identity = "{u64.wrap(device)}:{u64.wrap(inode)} {stamp.changed}"
-  if change.kind is :regroup(_) {
-    "checked_regroup {quoted(path)}  {change.summary()}  {now.user} {identity}"
-  } else {
-    "checked_chmod {change.arguments()}  {change.summary()}  {now.user}:{now.group} {identity}"
-  }
-}
-
-fn outlook(plan: Plan) -> Text {
+pub fn outlook(plan: Plan) -> Text {
   total = plan.after.files.size
   protected = (total - plan.leftovers.size).with_commas()
   "That leaves {protected} of {sensitive_files(total)} behind two or more barriers."
@@ -179,7 +99,7 @@ fn reason(obstacle: Obstacle, regrouping: Regrouping) -> Text {
 
 fn sensitive_files(count: Int) -> Text { count.with_noun("sensitive file", "sensitive files") }
 
-fn top_paths(found: Scan) -> Text {
+pub fn top_paths(found: Scan) -> Text {
   found.tops.map(at => quoted(found.tree.folder_path(at))).join(", ")
 }
 
@@ -204,8 +124,6 @@ fn tally(protections: [Protection]) -> Text {
   ]
   rows.map(((count, label)) => "{count_column(count)}{label}\n").join("")
 }
-
-fn octal(permissions: Permissions) -> Text { permissions.mode.to_radix(8, 3) }
 
 fn count_column(count: Int) -> Text { "{count.with_commas().pad_start(9)}  " }
 
@@ -236,7 +154,7 @@ fn risk_list(found: Scan, detail: Detail) -> Text {
   title = "Folders whose opening would expose the most files"
   section(title, risks.ranked(found.tree), detail, risk => {
     path = quoted(found.tree.folder_path(risk.folder))
-    mode = octal(found.tree.folders[risk.folder].permissions)
+    mode = found.tree.folders[risk.folder].permissions.octal()
     place = if found.tree.folders[risk.folder].is_in_tree { "" } else { ", above the tree" }
     "{count_column(risk.files)}{path}  (mode {mode}{place})\n"
   })
