@@ -4,8 +4,9 @@ import ./plan { Plan }
 import ./report { no_mount_list, outlook, top_paths }
 import ./scan { Scan }
 
-const checked_chmod: Str = embed "checked_chmod.bash"
-const checked_regroup: Str = embed "checked_regroup.bash"
+const helpers: Str = embed "script/helpers.bash"
+const checked_chmod: Str = embed "script/checked_chmod.bash"
+const checked_regroup: Str = embed "script/checked_regroup.bash"
 
 // Each change is safe alone, so the script goes on after one that's skipped or fails.
 pub fn script(found: Scan, plan: Plan, team_name: Str) -> Text {
@@ -21,6 +22,7 @@ pub fn script(found: Scan, plan: Plan, team_name: Str) -> Text {
   // plan, and exit with 0 after some cuts in the middle of a `[[`.
   lines.push("# bash reads all of this block first, so none of it runs if it's cut short.")
   lines.push("\{ source /dev/stdin << 'END'")
+  lines.push(helpers)
   lines.push(checked_chmod)
   if plan.changes.has_regrouping() { lines.push(checked_regroup) }
   lines.append(commands(found.tree, plan, checked_command))

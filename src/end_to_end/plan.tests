@@ -3,7 +3,8 @@ import file_details
 import server/scenarios { CommandResult, main_host, run_command, write_file }
 import ../main { chmod, give_to_comp, link, with_tree }
 
-const checked_chmod: Str = embed "../checked_chmod.bash"
+const helpers: Str = embed "../script/helpers.bash"
+const checked_chmod: Str = embed "../script/checked_chmod.bash"
 
 test "the plan closes the highest folder that the team's group has" with scenarios {
   expected = """
@@ -159,7 +160,7 @@ test "--script prints just the plan, and says if the survey had gaps" with scena
 
       """
     expect run_command("/srv --team comp --script")
-      == CommandResult { exit_code: 3, stdout: "{heading}{checked_chmod}\n{changes}" }
+      == CommandResult { exit_code: 3, stdout: "{heading}{helpers}\n{checked_chmod}\n{changes}" }
     expect run_command("/srv --script").stderr.contains("--script needs --team or --member")
   })
 }
