@@ -1,6 +1,7 @@
 #!/usr/bin/env python3
 """Swaps a planned item for another while the script runs. That other one is in no plan."""
 import ctypes
+import multiprocessing
 import os
 import select
 import shutil
@@ -145,12 +146,14 @@ def all_the_time(kind, mode, group=TEAM):
         check_and_reset(outcome, mode, group)
 
 
+def check(case, item):
+    with fresh_folder():
+        case(*item)
+
+
 kernel.skip_unless_available()
-for case, items in [(in_the_middle_of_chmod, CLOSED), (for_a_secret_in_the_old_group, REGROUPED),
-                    (before_any_command, CLOSED + REGROUPED),
-                    (for_a_pipe, [CLOSED[0], CLOSED[2], REGROUPED[0]]),
-                    (for_a_pipe_after_the_first_check, CLOSED + REGROUPED),
-                    (all_the_time, CLOSED + REGROUPED)]:
-    for item in items:
-        with fresh_folder():
-            case(*item)
+cases = [(in_the_middle_of_chmod, CLOSED), (for_a_secret_in_the_old_group, REGROUPED),
+         (before_any_command, CLOSED + REGROUPED), (for_a_pipe, [CLOSED[0], CLOSED[2], REGROUPED[0]]),
+         (for_a_pipe_after_the_first_check, CLOSED + REGROUPED), (all_the_time, CLOSED + REGROUPED)]
+with multiprocessing.get_context("fork").Pool(2) as pool:
+    pool.starmap(check, [(case, item) for case, items in cases for item in items], chunksize=1)
