@@ -153,8 +153,8 @@ too.
 
 **The survey**
 - A group counts as closed however wide it is, even `users`.
-- An empty folder exits with 0, so a disk that isn't mounted can pass for a safe one. A symbolic link
-  to nothing isn't mentioned.
+- A survey of an empty folder exits with 0, so a disk that isn't mounted can pass for a safe one. A
+  symbolic link to nothing isn't mentioned.
 - It doesn't see routes through mounts outside the tree or through network shares, or any access
   control other than modes and POSIX ACLs.
 - A place in the tree where a single file is mounted is a route, but never one of its links. If the
@@ -239,7 +239,7 @@ Three more things are proved about a plan that passes the check:
 - They check that the survey notices what can't be read or found, or changes meanwhile. Some run on a
   failing disk, and test/missing.py has strace fail each call in turn.
 - They check where symbolic links lead and what patterns pick. test/links.py compares 1,500 drawn trees
-  with the kernel.
+  with the kernel, and test/patterns.py has cases that were written by hand.
 - They cover single files that are mounted and folders that are mounted twice, but only with made-up
   metadata and lists of mounts.
 - They cover account names, the refusals of `--regroup` and `--private`, and that each step of the
